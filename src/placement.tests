@@ -1,0 +1,21 @@
+// The length where a wide character counts as one, and where it counts as two.
+fn lengths(text: Str) -> (Int, Int) {
+  single = Placement { name: "feed", wide: 1, headline: 30, description: 90, small_print: 0 }
+  (single.length(text), Placement { ..single, wide: 2 }.length(text))
+}
+
+test "narrow characters count once, however many bytes they take" {
+  expect lengths("") == (0, 0)
+  expect lengths("Sofas") == (5, 5)
+  expect lengths("Köln €5") == (7, 7)
+  expect lengths("ｿﾌｧ") == (3, 3)
+}
+
+test "wide characters count as the placement says" {
+  expect lengths("東京のソファ") == (6, 12)
+  expect lengths("서울 sofa") == (7, 9)
+  expect lengths("ＳＡＬＥ！") == (5, 10)
+  expect lengths("🎉") == (1, 2)
+}
+
+test "a separate accent counts as a character" { expect lengths("e\u{301}") == (2, 2) }
