@@ -1,0 +1,115 @@
+// Wording with slots, such as "{product} in {town}", and the cells that fill them.
+import unicode
+import ./mistake { Mistake }
+
+// Any brace that reached an ad would look like an unfilled slot, so there's no way to write one.
+pub type Finished = Text where not it.has('{') and not it.has('}')
+
+pub table Flaw | phrase: Str {
+  missing      | "isn't a column"
+  blank        | "is blank"
+  brace        | "contains a brace"
+  control      | "contains a line break or another control character"
+}
+
+pub type Value = Finished where not it.is_empty()
+pub type Cell = value(Value) | unusable(Flaw)
+
+// One row of the client's data, by column name.
+pub type Cells = Map<Text, Cell>
+
+pub fn read_cell(raw: Str) -> Cell {
+  text = unicode.trim(raw)
+  if text.is_empty() or is_invisible(text) { return :unusable(:blank) }
+  if has_brace(text) { return :unusable(:brace) }
+  if text.chars.any(is_control) { return :unusable(:control) }
+  :value(text)
+}
+
+fn is_invisible(text: Str) -> Bool {
+  text.chars.all(c => c.is_space() or unicode.is_default_ignorable(c))
+}
+
+// An East Asian keyboard types the full-width braces.
+fn has_brace(text: Str) -> Bool {
+  text.has('{') or text.has('}') or text.contains("\u{ff5b}") or text.contains("\u{ff5d}")
+}
+
+fn is_control(c: Char) -> Bool {
+  c is '\u{0}'..='\u{1f}' | '\u{7f}'..='\u{9f}' | '\u{2028}' | '\u{2029}'
+}
+
+pub type Piece = words(Finished) | slot(Text)
+pub data Template { pieces: List<Piece> }
+pub data Unfilled { slot: Text, flaw: Flaw }
+
+// Each slot has to name one of `columns`. `line` is only for reporting a mistake.
+pub fn parse(source: Str, columns: [Text], line: Int) -> Template {
+  if is_invisible(source) { fail Mistake { line, message: "the wording is blank" } }
+  if source.chars.any(is_control) {
+    fail Mistake { line, message: "the wording contains a tab or another control character" }
+  }
+
+  var pieces = List<Piece>(), rest = source
+  loop {
+    (words, after_opening) = rest.cut('{')
+    if has_brace(words) {
+      fail Mistake { line, message: "there's a stray or full-width brace. Write a slot as \{town}" }
+    }
+
+    if not words.is_empty() { pieces.push(:words(words)) }
+    inside = after_opening else return Template { pieces }
+    (name, some(after_closing)) = inside.cut('}')
+      else fail Mistake { line, message: "a slot has no closing brace" }
+
+    column = unicode.name_key(name)
+    if not columns.has(column) {
+      fail Mistake { line, message: "the data table has no column for \{{name}}" }
+    }
+
+    pieces.push(:slot(column))
+    rest = after_closing
+  }
+}
+
+spec fn can_fill(piece: Piece, cells: Cells) -> Bool {
+  match piece {
+    :words(_) => true
+    :slot(column) => cells.get(column) is some(:value(_))
+  }
+}
+
+spec fn filled(piece: Piece, cells: Cells) -> [u8] {
+  match piece {
+    :words(words) => words.bytes
+    :slot(column) => if cells.get(column) is some(:value(value)) { value.bytes } else { [] }
+  }
+}
+
+pub spec fn Template.can_fill(self, cells: Cells) -> Bool {
+  every piece in @pieces { can_fill(piece, cells) }
+}
+
+// The text is all of the writer's words, in order, with each slot's whole value in its place.
+pub spec fn Template.fills_to(self, cells: Cells, text: Str) -> Bool {
+  @can_fill(cells) and text.bytes == @pieces.flat_map(piece => filled(piece, cells))
+}
+
+pub fn Template.fill(self, cells: Cells) -> Finished {
+  claim succeeds == @can_fill(cells)
+  claim if succeeds { @fills_to(cells, result) }
+
+  var text = ""
+  for piece in @pieces {
+    match piece {
+      :words(words) => text.add(words)
+      :slot(slot) => match cells.get(slot) {
+        some(:value(value)) => text.add(value)
+        some(:unusable(flaw)) => fail Unfilled { slot, flaw }
+        none => fail Unfilled { slot, flaw: :missing }
+      }
+    }
+  }
+
+  text
+}
