@@ -1,0 +1,76 @@
+// Drafts one of the writer's alternatives for one row of data, with the small print it calls for.
+import unicode
+import ./template { Cells, Finished, Template, Unfilled }
+
+// One piece of small print, as the writer defined it.
+pub data Notice { name: Text, template: Template }
+
+// `tags` are the names of the notices that the writer put after this line.
+pub data Alternative { template: Template, tags: List<Text> = [] }
+
+// Only `draft` makes one, so that the text can't be parted from its small print.
+pub type Wording {
+  pub readonly text: Finished,
+  pub readonly key: Text,
+  pub readonly small_print: List<Finished>,
+}
+  claim @key == comparison_key(@text)
+
+pub type Draft = ready(Wording) | unfilled(Unfilled) | unfilled_notice(name: Text, Unfilled)
+
+// Two texts have the same key if they differ only in case, spacing, invisible characters or the
+// form of a character, such as its width.
+pub fn comparison_key(text: Str) -> Text {
+  var visible = ""
+  for c in text.chars {
+    if not unicode.is_default_ignorable(c) { visible.push_char(c) }
+  }
+
+  unicode.words(unicode.fold_simple(unicode.nfkc(visible))).join(" ")
+}
+
+// The wording is the alternative's whole text, with just the small print that it calls for.
+pub spec fn Wording.is_drafted_from(
+  self,
+  alternative: Alternative,
+  notices: [Notice],
+  cells: Cells,
+) -> Bool {
+  alternative.template.fills_to(cells, @text)
+    and every notice in notices {
+      if alternative.tags.has(notice.name) {
+        any text in @small_print { notice.template.fills_to(cells, text) }
+      }
+    }
+    and every text in @small_print {
+      any notice in notices {
+        alternative.tags.has(notice.name) and notice.template.fills_to(cells, text)
+      }
+    }
+}
+
+pub fn draft(alternative: Alternative, notices: [Notice], cells: Cells) -> Draft {
+  require alternative.tags.all(tag => notices.any(notice => notice.name == tag))
+  claim if result is :ready(wording) { wording.is_drafted_from(alternative, notices, cells) }
+
+  // Only a slot with no value keeps a draft from being ready.
+  claim if result is not :ready(_) and alternative.template.can_fill(cells) {
+    any notice in notices {
+      alternative.tags.has(notice.name) and not notice.template.can_fill(cells)
+    }
+  }
+
+  text = alternative.template.fill(cells) catch unfilled { return :unfilled(unfilled) }
+  key = comparison_key(text)
+  var small_print = List<Finished>()
+  for notice in notices {
+    if not alternative.tags.has(notice.name) { continue }
+    filled = notice.template.fill(cells) catch unfilled {
+      return :unfilled_notice(notice.name, unfilled)
+    }
+
+    small_print.push(filled)
+  }
+
+  :ready(Wording { text, key, small_print })
+}
