@@ -1,5 +1,6 @@
 // Where an ad will run, and how much room it has there.
 import unicode
+import ./template { Finished }
 
 pub type FieldKind = headline | description
 
@@ -21,13 +22,28 @@ pub fn Placement.limit(self, kind: FieldKind) -> Limit {
   }
 }
 
-// This counts code points, even those that take no room on screen, such as a combining accent.
+// Every code point counts, even one that takes no room on screen, such as a combining accent.
 // Counting less could pass a text that the platform then rejects.
+pub spec fn Placement.counted(self, text: Str) -> Int {
+  text.char_list().sum(c => if unicode.char_width(c) == 2 { Int(@wide) } else { 1 })
+}
+
+// The count for these texts with a space between each two.
+pub spec fn Placement.counted_joined(self, texts: [Finished]) -> Int {
+  texts.sum(text => @counted(text)) + max(texts.size - 1, 0)
+}
+
 pub fn Placement.length(self, text: Str) -> Int {
-  claim result == text.char_list().sum(c => if unicode.char_width(c) == 2 { Int(@wide) } else { 1 })
+  claim result == @counted(text)
 
   chars = text.char_list()
   chars.size + if @wide == 2 { chars.count(is_wide) } else { 0 }
+}
+
+pub fn Placement.joined_length(self, texts: [Finished]) -> Int {
+  claim result == @counted_joined(texts)
+
+  if texts.is_empty() { 0 } else { texts.sum(text => @length(text)) + texts.size - 1 }
 }
 
 fn is_wide(c: Char) -> Bool { unicode.char_width(c) == 2 }

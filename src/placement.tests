@@ -19,3 +19,10 @@ test "wide characters count as the placement says" {
 }
 
 test "a separate accent counts as a character" { expect lengths("e\u{301}") == (2, 2) }
+
+test "the length of several texts is that of the joined text" (
+  placement: Placement,
+  texts: List<Finished>,
+) {
+  expect placement.joined_length(texts) == placement.length(texts.join(" "))
+}

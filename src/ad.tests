@@ -1,0 +1,83 @@
+import ./template { Template }
+import ./wording { Alternative, Notice }
+
+const search = Placement { name: "search", wide: 2, headline: 6, description: 12, small_print: 9 }
+
+fn ready(text: Str, small_print: [Str] = []) -> Draft {
+  notices = small_print.map(name => Notice { name, template: Template { pieces: [:words(name)] } })
+  template = Template { pieces: [:words(text)] }
+  wording.draft(Alternative { template, tags: notices.map(notice => notice.name) }, notices, Map())
+}
+
+fn headline(drafts: List<Draft>) -> Candidates { Candidates { kind: :headline, drafts } }
+fn description(drafts: List<Draft>) -> Candidates { Candidates { kind: :description, drafts } }
+
+// The ad's lines and then its small print, which is marked with *.
+fn chosen(fields: [Candidates], placement: Placement = search) -> Text {
+  :complete(ad) = compose(fields, placement) else return "withheld"
+  (ad.lines.map(line => "{line.wording.text}") + ad.small_print.map(text => "*{text}")).join("|")
+}
+
+test "the earliest draft that fits wins, even over one that uses more of the room" {
+  expect chosen([headline([ready("1234567"), ready("12"), ready("123456")])]) == "12"
+  expect chosen([headline([ready("123456"), ready("12")])]) == "123456"
+  expect chosen([description([ready("1234567"), ready("12")])]) == "1234567"
+}
+
+test "the choice depends on how wide characters count" {
+  fields = [headline([ready("東京特価"), ready("特価")])]
+  expect chosen(fields) == "特価"
+  expect chosen(fields, Placement { ..search, wide: 1 }) == "東京特価"
+}
+
+test "a headline can't repeat another, but may repeat a description" {
+  sale = [ready("SALE"), ready("Hurry")]
+  expect chosen([headline([ready("Sale")]), headline([ready("Now")]), headline(sale)])
+    == "Sale|Now|Hurry"
+  expect chosen([description(sale), headline(sale), description(sale)]) == "SALE|SALE|SALE"
+}
+
+test "an earlier field doesn't give way to a later one" {
+  expect chosen([headline([ready("Sale"), ready("Now")]), headline([ready("Sale")])]) == "withheld"
+}
+
+test "small print is attached once, and only for what was chosen" {
+  expect chosen([
+    headline([ready("Far too long", ["Gone."]), ready("0% APR", ["Over 18s."])]),
+    description([ready("Pay later", ["Over 18s."])]),
+  ]) == "0% APR|Pay later|*Over 18s."
+}
+
+test "an offer is passed over if there's no room left for its small print" {
+  fields = [
+    headline([ready("Free", ["Ends"]), ready("Sofas")]),
+    description([ready("Half price", ["T&Cs"]), ready("Visit us")]),
+  ]
+
+  expect chosen(fields) == "Free|Half price|*Ends|*T&Cs"
+  expect chosen(fields, Placement { ..search, small_print: 8 }) == "Free|Visit us|*Ends"
+  expect chosen(fields, Placement { ..search, small_print: 0 }) == "Sofas|Visit us"
+}
+
+test "a withheld ad says what stopped each draft" {
+  blank = Unfilled { slot: "price", flaw: :blank }
+  stuck = headline([
+    :unfilled(blank),
+    :unfilled_notice("sale", blank),
+    ready("1234567"),
+    ready("Sale"),
+    ready("Free", ["1234567890"]),
+  ])
+
+  :withheld(ad, obstacles) =
+    compose([headline([ready("Sale")]), stuck], search) else panic("the ad is complete")
+
+  expect ad.lines.size == 1
+  expect obstacles == [
+    :unfilled(blank),
+    :unfilled_notice("sale", blank),
+    :too_long(7),
+    :repeated_headline,
+    :small_print_too_long(10),
+  ]
+}
