@@ -1,0 +1,68 @@
+// Reads the two tables: the client's data, and the placements' limits.
+import unicode
+import ./mistake { Mistake }
+import ./placement { Limit, Placement, WideCount }
+import ./sheet { Row, Sheet }
+import ./template { Cells, Value }
+
+// One row of the client's data, which is a product in a town.
+pub data Listing { line: Int, town: Value, product: Value, cells: Cells }
+pub data ClientData { columns: List<Text>, listings: List<Listing> }
+
+pub fn parse_client_data(text: Str) -> ClientData {
+  parsed = sheet.parse(text, ["town", "product"])
+  ClientData {
+    columns: parsed.columns.filter(column => not column.is_empty()),
+    listings: parsed.rows.map(row => read_listing(parsed, row)),
+  }
+}
+
+fn read_listing(parsed: Sheet, row: Row) -> Listing {
+  var cells: Cells = Map()
+  for at, column in parsed.columns { cells[column] = template.read_cell(row.cells[at]) }
+
+  town = read_label(parsed, row, "town")
+  Listing { line: row.line, town, product: read_label(parsed, row, "product"), cells }
+}
+
+pub fn parse_placements(text: Str) -> List<Placement> {
+  parsed = sheet.parse(text, ["placement", "headline", "description", "small print", "wide"])
+  var placements = List<Placement>(), seen = Set<Text>()
+  for row in parsed.rows {
+    name = read_label(parsed, row, "placement")
+    if not seen.add(unicode.name_key(name)) {
+      fail Mistake { line: row.line, message: "there's already a placement named \"{name}\"" }
+    }
+
+    placements.push(Placement {
+      name,
+      headline: read_limit(parsed, row, "headline"),
+      description: read_limit(parsed, row, "description"),
+      small_print: read_limit(parsed, row, "small print"),
+      wide: read_wide_count(parsed, row),
+    })
+  }
+
+  placements
+}
+
+// A label identifies an ad in the upload table, so there's nothing to fall back on.
+fn read_label(parsed: Sheet, row: Row, column: Str) -> Value {
+  match template.read_cell(parsed.cell(row, column)) {
+    :value(value) => value
+    :unusable(flaw) => fail Mistake { line: row.line, message: "the {column} {flaw.phrase}" }
+  }
+}
+
+fn read_limit(parsed: Sheet, row: Row, column: Str) -> Limit {
+  if parsed.cell(row, column).to_int() is some(limit) and limit >= 0 { return limit }
+  fail Mistake { line: row.line, message: "the {column} limit must be a whole number, 0 or more" }
+}
+
+fn read_wide_count(parsed: Sheet, row: Row) -> WideCount {
+  match parsed.cell(row, "wide") {
+    "1" => 1
+    "2" => 2
+    else => fail Mistake { line: row.line, message: "a wide character must count as 1 or 2" }
+  }
+}
