@@ -1,0 +1,84 @@
+const search = Placement { name: "Search", wide: 2, headline: 30, description: 90, small_print: 60 }
+const feed = Placement { ..search, name: "feed" }
+
+fn parsed(text: Str) -> Deck { parse(text, ["town"], [search, feed]) }
+fn plain(words: Str) -> Template { Template { pieces: [:words(words)] } }
+
+fn complaint(text: Str) -> Text {
+  _ = parsed(text) catch mistake { return "{mistake.line}: {mistake.message}" }
+  "accepted"
+}
+
+test "a deck has ads and small print, in any order" {
+  deck = parsed("""
+    \u{feff}# Spring campaign\r
+    Ad: Spring\r
+    headline: Now: half price [Sale] [stock]
+          or: \{town}
+
+    description: #1 for [[big]] sofas
+
+    small print: sale
+    text: Ends Monday.
+    small print: Stock
+    text: While stocks last.
+    """)
+
+  expect deck.notices == [
+    Notice { name: "sale", template: plain("Ends Monday.") },
+    Notice { name: "stock", template: plain("While stocks last.") },
+  ]
+
+  headlines = [
+    Alternative { template: plain("Now: half price"), tags: ["sale", "stock"] },
+    Alternative { template: Template { pieces: [:slot("town")] } },
+  ]
+
+  fields = [
+    Field { kind: :headline, alternatives: headlines },
+    Field {
+      kind: :description,
+      alternatives: [Alternative { template: plain("#1 for [big] sofas") }],
+    },
+  ]
+
+  expect deck.ads == [AdCopy { name: "Spring", placements: [search, feed], fields }]
+}
+
+test "an ad can name its placements" {
+  expect parsed("ad: a\nplacements: search, SEARCH\nheadline: x").ads[0].placements == [search]
+  expect complaint("ad: a\nplacements: feed, radio")
+    == `2: the limits have no placement named "radio"`
+  expect complaint("ad: a\nplacements:") == `2: the limits have no placement named ""`
+}
+
+test "a mistyped call for small print is refused" {
+  expect complaint("ad: a\nheadline: Free [sael]") == "2: there's no small print named [sael]"
+  expect complaint(
+    "ad: a\nheadline: Free {each("[sale", "sale]", "[sale] now", "[sale]]", "[[sale]")}"
+  ) == "2: small print is named last, as [name]. For a bracket, write [[ or ]]"
+  expect complaint("ad: a\nheadline: Free \u{ff3b}sale\u{ff3d}")
+    == "2: write [ and ], not full-width brackets"
+}
+
+test "small print has exactly one text" {
+  expect complaint("small print: a") == `1: this small print has no "text:" line`
+  expect complaint("small print: a\ntext:") == "2: the wording is blank"
+  expect complaint("small print: a\ntext: x\ntext: y")
+    == `3: this small print already has a "text:" line`
+  expect complaint("small print: a\ntext: x\nor: y")
+    == `3: small print can't have a line tagged "or:"`
+  expect complaint("small print: a\ntext: x [a]")
+    == "2: small print can't call for other small print"
+  expect complaint("small print: a\nsmall print: A") == `2: "small print: A" is defined twice`
+}
+
+test "a line that's out of place is refused" {
+  expect complaint("") == `1: there's no "ad:" record`
+  expect complaint("headline: x") == `1: expected "ad:" or "small print:" first`
+  expect complaint("ad: a\nBig sale") == `2: expected a tag and a colon, such as "headline:"`
+  expect complaint("ad: a\nor: x") == `2: "or:" must follow a headline or a description`
+  expect complaint("ad: a\nhedline: x") == `2: an ad can't have a line tagged "hedline:"`
+  expect complaint("ad: a\ndescription: x") == "1: this ad has no headline"
+  expect complaint("ad:\nheadline: x") == "1: the name is blank"
+}
