@@ -10,9 +10,9 @@ pub data Candidates { kind: FieldKind, drafts: List<Draft> }
 pub type Obstacle =
   | unfilled(Unfilled)
   | unfilled_notice(name: Text, Unfilled)
-  | too_long(length: Int)
-  | repeated_headline
-  | small_print_too_long(length: Int)
+  | too_long(text: Text, length: Int)
+  | repeated_headline(text: Text)
+  | small_print_too_long(text: Text, length: Int)
 
 // `passed_over` has an obstacle for each of the drafts before the chosen one.
 pub data Line { kind: FieldKind, wording: Wording, passed_over: List<Obstacle> }
@@ -144,12 +144,12 @@ fn Ad.admit(self, draft: Draft, kind: FieldKind) -> (Wording, List<Finished>) {
   }
 
   length = @placement.length(wording.text)
-  if length > @placement.limit(kind) { fail Obstacle.too_long(length) }
-  if kind == :headline and @has_headline(wording) { fail Obstacle.repeated_headline }
+  if length > @placement.limit(kind) { fail Obstacle.too_long(wording.text, length) }
+  if kind == :headline and @has_headline(wording) { fail Obstacle.repeated_headline(wording.text) }
 
   small_print = merge(@small_print, wording.small_print)
   needed = @placement.joined_length(small_print)
-  if needed > @placement.small_print { fail Obstacle.small_print_too_long(needed) }
+  if needed > @placement.small_print { fail Obstacle.small_print_too_long(wording.text, needed) }
 
   (wording, small_print)
 }

@@ -76,8 +76,8 @@ test "a withheld ad says what stopped each draft" {
   expect obstacles == [
     :unfilled(blank),
     :unfilled_notice("sale", blank),
-    :too_long(7),
-    :repeated_headline,
-    :small_print_too_long(10),
+    :too_long("1234567", 7),
+    :repeated_headline("Sale"),
+    :small_print_too_long("Free", 10),
   ]
 }

@@ -1,22 +1,21 @@
 // Makes every ad in the deck for every listing and placement.
 import ./ad { Candidates, Outcome }
 import ./deck { AdCopy, Deck }
+import ./proof_sheet { ProofSheet }
 import ./tables { Listing }
 import ./template { Cells }
 import ./upload { Upload }
 import ./wording { Notice }
 
-pub data Expansion { upload: Upload, withheld: Int = 0 }
+pub data Expansion { upload: Upload, proof_sheet: ProofSheet }
 
 pub fn all(deck: Deck, listings: [Listing]) -> Expansion {
-  var expansion = Expansion { upload: Upload(deck) }
+  var expansion = Expansion { upload: Upload(deck), proof_sheet: ProofSheet() }
   for ad_copy in deck.ads {
     for listing in listings {
       for outcome in outcomes(ad_copy, deck.notices, listing.cells) {
-        match outcome {
-          :complete(ad) => expansion.upload.add(ad_copy.name, listing, ad)
-          :withheld(_, _) => expansion.withheld += 1
-        }
+        if outcome is :complete(ad) { expansion.upload.add(ad_copy.name, listing, ad) }
+        expansion.proof_sheet.add(ad_copy, listing, outcome)
       }
     }
   }

@@ -14,7 +14,7 @@ data Options {
   deck: cli.File,    // the tagged copy records
   data: cli.File,    // the client's CSV table, with a row for each town and product
   limits: cli.File,  // a CSV table of each placement's length limits
-  out: cli.File,     // the folder for upload.csv
+  out: cli.File,     // the folder for upload.csv and proof.txt
 }
 
 Options is cli.Cli { deck as "COPY", out as "--out FOLDER" }
@@ -31,6 +31,7 @@ fn load<T: Owned>(file: cli.File, parse: fn(Str) -> T fails Mistake) -> T {
 
 fn save(folder: Path, expansion: Expansion) {
   io.make_folders(folder)
+  io.save_with("{folder}/proof.txt", add => expansion.proof_sheet.write(add))
   io.save("{folder}/upload.csv", expansion.upload.text)
 }
 
@@ -41,7 +42,8 @@ fn run(options: Options) -> u8 {
 
   expansion = expand.all(copy_deck, client.listings)
   save(options.out.path(), expansion) catch e { fail Failure.write_failed("{e.unquoted()}") }
-  if expansion.withheld > 0 { 1 } else { 0 }
+  Console.print(expansion.proof_sheet.summary())
+  if expansion.proof_sheet.has_withheld() { 1 } else { 0 }
 }
 
 // Prints the message on standard error, with any control characters escaped, and returns the code.

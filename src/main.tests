@@ -50,7 +50,9 @@ fn with_inputs(scene: fn()) {
 
 test "every ad is made for every listing and placement" with scenarios {
   with_inputs(() => {
-    expect run_command(command) == CommandResult {}
+    summary = "6 ads exported, 3 with fallbacks. 0 ads withheld.\n"
+    expect run_command(command) == CommandResult { stdout: summary }
+    expect read_file("out/proof.txt") is some(sheet) and sheet.starts_with(summary)
     expect read_file("out/upload.csv") == expected_upload
   })
 }
@@ -58,7 +60,8 @@ test "every ad is made for every listing and placement" with scenarios {
 test "an ad that can't be made is withheld, and the rest are exported" with scenarios {
   with_inputs(() => {
     write_file("data.csv", "{data_text}Ely,Chests of drawers,£99\n")
-    expect run_command(command) == CommandResult { exit_code: 1 }
+    summary = "7 ads exported, 3 with fallbacks. 2 ads withheld.\n"
+    expect run_command(command) == CommandResult { exit_code: 1, stdout: summary }
     row =
       `"brand","search","Ely","Chests of drawers","Alder's","","Made to ""last"", since 1920.",""`
     expect read_file("out/upload.csv") == "{expected_upload}{row}\r\n"

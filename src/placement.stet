@@ -2,7 +2,12 @@
 import unicode
 import ./template { Finished }
 
-pub type FieldKind = headline | description
+pub table FieldKind | title: Str {
+  headline          | "Headline"
+  description       | "Description"
+}
+
+pub fn FieldKind.heading(self, number: Int) -> Text { "{@title} {number}" }
 
 pub type Limit = Int where it >= 0
 pub type WideCount = Int where 1 <= it <= 2

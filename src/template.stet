@@ -72,6 +72,16 @@ pub fn parse(source: Str, columns: [Text], line: Int) -> Template {
   }
 }
 
+// The wording with its slots left unfilled.
+pub fn Template.source(self) -> Text {
+  @pieces
+    .map(piece => match piece {
+      :words(words) => "{words}"
+      :slot(column) => "\{{column}}"
+    })
+    .join("")
+}
+
 spec fn can_fill(piece: Piece, cells: Cells) -> Bool {
   match piece {
     :words(_) => true

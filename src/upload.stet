@@ -11,8 +11,8 @@ pub fn Upload.new(deck: Deck) -> Upload {
   headlines = columns_needed(deck, :headline)
   descriptions = columns_needed(deck, :description)
   var header: List<Text> = ["Ad", "Placement", "Town", "Product"]
-  for number in 1..=headlines { header.push("Headline {number}") }
-  for number in 1..=descriptions { header.push("Description {number}") }
+  for number in 1..=headlines { header.push(FieldKind.headline.heading(number)) }
+  for number in 1..=descriptions { header.push(FieldKind.description.heading(number)) }
   header.push("Small print")
 
   Upload { headlines, descriptions, text: quoted_row(header) }

@@ -28,6 +28,7 @@ printf '%s\r\n' \
 
 expect_exit 0 "$PROGRAM" copy.txt --data data.csv --limits limits.csv --out new/ads
 cmp expected new/ads/upload.csv
+expect_text new/ads/proof.txt 'not "名古屋のソファ": its length is 14, and the limit is 12'
 
 expect_exit 2 "$PROGRAM" missing --data data.csv --limits limits.csv --out ads
 expect_text err 'no such file or folder'

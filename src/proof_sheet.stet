@@ -1,0 +1,94 @@
+// The sheet that tells the writer which ads were withheld or needed a fallback, and why.
+import ./ad { Ad, Obstacle, Outcome }
+import ./deck { AdCopy, Field }
+import ./placement { Placement }
+import ./tables { Listing }
+import ./template { Unfilled }
+
+type Section { ads: Int = 0, text: Text = "" }
+
+fn Section.add(edit self, entry: Str) {
+  @ads += 1
+  @text.add("\n{entry}")
+}
+
+pub type ProofSheet { first_choices: Int, fallbacks: Section, withheld: Section }
+
+pub fn ProofSheet.new() -> ProofSheet {
+  ProofSheet { first_choices: 0, fallbacks: Section {}, withheld: Section {} }
+}
+
+pub fn ProofSheet.add(edit self, ad_copy: AdCopy, listing: Listing, outcome: Outcome) {
+  match outcome {
+    :complete(ad) if ad.lines.all(line => line.passed_over.is_empty()) => @first_choices += 1
+    :complete(ad) => {
+      var entry = describe_lines(ad_copy, listing, ad)
+      if not ad.small_print.is_empty() { entry.add("  Small print: {ad.small_print.join(" ")}\n") }
+      @fallbacks.add(entry)
+    }
+    :withheld(ad, obstacles) => {
+      stuck = ad.lines.size
+      var entry = describe_lines(ad_copy, listing, ad)
+      entry.add("  {label(ad_copy.fields, stuck)} has no wording that fits\n")
+      entry.add(describe_obstacles(ad_copy.fields[stuck], obstacles, ad.placement))
+      @withheld.add(entry)
+    }
+  }
+}
+
+pub fn ProofSheet.has_withheld(self) -> Bool { @withheld.ads > 0 }
+
+pub fn ProofSheet.summary(self) -> Text {
+  exported = (@first_choices + @fallbacks.ads).with_noun("ad", "ads")
+  withheld = @withheld.ads.with_noun("ad", "ads")
+  "{exported} exported, {@fallbacks.ads.with_commas()} with fallbacks. {withheld} withheld."
+}
+
+pub fn ProofSheet.write<E>(self, add: fn([u8]) fails E) {
+  add("{@summary()}\n")
+  if @withheld.ads > 0 { add("\nWITHHELD\n") }
+  add(@withheld.text)
+  if @fallbacks.ads > 0 { add("\nEXPORTED WITH FALLBACKS\n") }
+  add(@fallbacks.text)
+}
+
+fn describe_lines(ad_copy: AdCopy, listing: Listing, ad: Ad) -> Text {
+  var text = "{ad_copy.name} / {ad.placement.name} / {listing.town} / {listing.product}"
+  text.add(" (data line {listing.line})\n")
+  for at, line in ad.lines {
+    text.add("  {label(ad_copy.fields, at)}: {line.wording.text}\n")
+    text.add(describe_obstacles(ad_copy.fields[at], line.passed_over, ad.placement))
+  }
+
+  text
+}
+
+// The heading of this field's column in the upload table.
+fn label(fields: [Field], at: Int) -> Text {
+  kind = fields[at].kind
+  kind.heading(fields[..=at].count(field => field.kind == kind))
+}
+
+fn describe_obstacles(field: Field, obstacles: [Obstacle], placement: Placement) -> Text {
+  var lines = ""
+  for at, obstacle in obstacles {
+    written = field.alternatives[at].template
+    lines.add(match obstacle {
+      :unfilled(unfilled) => rejection(written.source(), describe_slot(unfilled))
+      :unfilled_notice(name, unfilled) =>
+        rejection(written.source(), "in its small print [{name}], {describe_slot(unfilled)}")
+      :too_long(text, length) =>
+        rejection(text, "its length is {length}, and the limit is {placement.limit(field.kind)}")
+      :repeated_headline(text) => rejection(text, "it repeats an earlier headline")
+      :small_print_too_long(text, length) => rejection(
+        text,
+        "the small print would come to {length}, and the limit is {placement.small_print}",
+      )
+    })
+  }
+
+  lines
+}
+
+fn rejection(wording: Str, reason: Str) -> Text { "    not \"{wording}\": {reason}\n" }
+fn describe_slot(unfilled: Unfilled) -> Text { "\{{unfilled.slot}} {unfilled.flaw.phrase}" }
