@@ -29,10 +29,29 @@ fn load<T: Owned>(file: cli.File, parse: fn(Str) -> T fails Mistake) -> T {
   }
 }
 
+fn upload_path(folder: Path) -> Path { "{folder}/upload.csv" }
+fn proof_path(folder: Path) -> Path { "{folder}/proof.txt" }
+
+fn refuse_to_overwrite(input: cli.File, folder: Path) {
+  for output in [upload_path(folder), proof_path(folder)] {
+    is_input = io.is_same_file(input.path(), output) catch e {
+      fail Failure.write_failed("{e.unquoted()}")
+    }
+
+    if is_input {
+      fail Failure.bad_input("{input} would be overwritten. Choose another --out")
+    }
+  }
+}
+
+// The old table goes first and the new one comes last, so that wherever a run stops, nobody can
+// approve one run's proof sheet and upload another's table.
 fn save(folder: Path, expansion: Expansion) {
   io.make_folders(folder)
-  io.save_with("{folder}/proof.txt", add => expansion.proof_sheet.write(add))
-  io.save("{folder}/upload.csv", expansion.upload.text)
+  _lock = io.lock("{folder}/")
+  io.remove(upload_path(folder))
+  io.save_with(proof_path(folder), add => expansion.proof_sheet.write(add))
+  io.save(upload_path(folder), expansion.upload.text)
 }
 
 fn run(options: Options) -> u8 {
@@ -40,8 +59,11 @@ fn run(options: Options) -> u8 {
   placements = load(options.limits, tables.parse_placements)
   copy_deck = load(options.deck, text => deck.parse(text, client.columns, placements))
 
+  folder = options.out.path()
+  for input in [options.deck, options.data, options.limits] { refuse_to_overwrite(input, folder) }
+
   expansion = expand.all(copy_deck, client.listings)
-  save(options.out.path(), expansion) catch e { fail Failure.write_failed("{e.unquoted()}") }
+  save(folder, expansion) catch e { fail Failure.write_failed("{e.unquoted()}") }
   Console.print(expansion.proof_sheet.summary())
   if expansion.proof_sheet.has_withheld() { 1 } else { 0 }
 }

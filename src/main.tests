@@ -1,5 +1,5 @@
 // These tests run the real main on a simulated machine.
-import server/scenarios { CommandResult, read_file, run_command, write_file }
+import server/scenarios { CommandResult, check_concurrent, read_file, run_command, write_file }
 
 const command = "copy.txt --data data.csv --limits limits.csv --out out"
 
@@ -83,5 +83,47 @@ test "bad input is reported with its place, and nothing is written" with scenari
     expect run_command("copy.txt --data x --limits limits.csv --out out")
       == refused("x: no such file or folder")
     expect read_file("out/upload.csv") is none
+  })
+}
+
+test "an input is never overwritten" with scenarios {
+  path = each("out/upload.csv", "out/proof.txt")
+  with_inputs(() => {
+    write_file(path, data_text)
+    expect run_command("copy.txt --data {path} --limits limits.csv --out ./out")
+      == refused("{path} would be overwritten. Choose another --out")
+    expect read_file(path) == data_text
+  })
+}
+
+const other_command = "other.txt --data data.csv --limits limits.csv --out out"
+const other_copy = "ad: other\nheadline: Sale"
+
+fn outputs() -> (Text?, Text?) { (read_file("out/upload.csv"), read_file("out/proof.txt")) }
+
+test "two runs into one folder act as if one came after the other" with scenarios {
+  with_inputs(() => {
+    write_file("other.txt", other_copy)
+    check_concurrent(command, other_command)
+  })
+}
+
+test "whatever fails, an upload table is whole and is beside its own proof sheet" with scenarios {
+  with_inputs(() => {
+    write_file("other.txt", other_copy)
+    expect run_command(command).exit_code == 0
+    after = outputs()
+    expect run_command(other_command).exit_code == 0
+    before = outputs()
+
+    var exit_code = 0
+    simulate(() => { exit_code = run_command(command).exit_code })
+
+    now = outputs()
+    if exit_code == 0 {
+      expect now == after
+    } else {
+      expect now.0 is none or now == before or now == after
+    }
   })
 }
