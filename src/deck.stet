@@ -70,17 +70,18 @@ fn Record.name(self) -> Value {
 
 fn read_notice(record: Record, columns: [Text]) -> Notice {
   name = unicode.name_key(record.name())
-  var text: Template? = none
+  var text: Template? = none, triggers = List<Template>()
   for entry in record.entries {
     match entry.tag {
       "text" if text is none => text = read_untagged(entry, columns)
       "text" => fail entry.mistake("this small print already has a \"text:\" line")
+      "when" => triggers.push(read_untagged(entry, columns))
       else => fail entry.mistake("small print can't have a line tagged \"{entry.tag}:\"")
     }
   }
 
   template = text else fail record.heading.mistake("this small print has no \"text:\" line")
-  Notice { name, template }
+  Notice { name, template, triggers }
 }
 
 fn read_ad(record: Record, notices: [Notice], columns: [Text], placements: [Placement]) -> AdCopy {

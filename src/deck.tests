@@ -19,13 +19,19 @@ test "a deck has ads and small print, in any order" {
     description: #1 for [[big]] sofas
 
     small print: sale
+    when: half price
     text: Ends Monday.
+    when: 50% off
     small print: Stock
     text: While stocks last.
     """)
 
   expect deck.notices == [
-    Notice { name: "sale", template: plain("Ends Monday.") },
+    Notice {
+      name: "sale",
+      template: plain("Ends Monday."),
+      triggers: [plain("half price"), plain("50% off")],
+    },
     Notice { name: "stock", template: plain("While stocks last.") },
   ]
 

@@ -2,8 +2,8 @@
 import unicode
 import ./template { Cells, Finished, Template, Unfilled }
 
-// One piece of small print, as the writer defined it.
-pub data Notice { name: Text, template: Template }
+// One piece of small print. Any wording that contains one of the `triggers` calls for it.
+pub data Notice { name: Text, template: Template, triggers: List<Template> = [] }
 
 // `tags` are the names of the notices that the writer put after this line.
 pub data Alternative { template: Template, tags: List<Text> = [] }
@@ -29,6 +29,32 @@ pub fn comparison_key(text: Str) -> Text {
   unicode.words(unicode.fold_simple(unicode.nfkc(visible))).join(" ")
 }
 
+// `key` is that of the alternative's filled text, so an offer that comes from the data counts too.
+fn calls_for(alternative: Alternative, key: Str, notice: Notice, cells: Cells) -> Bool {
+  claim if alternative.tags.has(notice.name) { result }
+
+  alternative.tags.has(notice.name)
+    or notice.triggers.any(trigger => is_triggered(trigger, key, cells))
+}
+
+fn is_triggered(trigger: Template, key: Str, cells: Cells) -> Bool {
+  // A row that has no price, say, can't be quoting it.
+  phrase = trigger.fill(cells) catch _ { return false }
+  mentions(key, comparison_key(phrase))
+}
+
+// A phrase counts even inside a longer word, since words inflect and compound, and some languages
+// have no spaces. But "10% APR" doesn't mention "0% APR".
+fn mentions(text: [u8], phrase: [u8]) -> Bool {
+  is_number = phrase.first() is some(first) and first.is_digit()
+  for at in 0..text.size {
+    if is_number and at > 0 and text[at - 1].is_digit() { continue }
+    if text[at..].starts_with(phrase) { return true }
+  }
+
+  false
+}
+
 // The wording is the alternative's whole text, with just the small print that it calls for.
 pub spec fn Wording.is_drafted_from(
   self,
@@ -38,13 +64,13 @@ pub spec fn Wording.is_drafted_from(
 ) -> Bool {
   alternative.template.fills_to(cells, @text)
     and every notice in notices {
-      if alternative.tags.has(notice.name) {
+      if calls_for(alternative, @key, notice, cells) {
         any text in @small_print { notice.template.fills_to(cells, text) }
       }
     }
     and every text in @small_print {
       any notice in notices {
-        alternative.tags.has(notice.name) and notice.template.fills_to(cells, text)
+        calls_for(alternative, @key, notice, cells) and notice.template.fills_to(cells, text)
       }
     }
 }
@@ -56,7 +82,8 @@ pub fn draft(alternative: Alternative, notices: [Notice], cells: Cells) -> Draft
   // Only a slot with no value keeps a draft from being ready.
   claim if result is not :ready(_) and alternative.template.can_fill(cells) {
     any notice in notices {
-      alternative.tags.has(notice.name) and not notice.template.can_fill(cells)
+      not notice.template.can_fill(cells)
+        and calls_for(alternative, comparison_key(alternative.template.fill(cells)), notice, cells)
     }
   }
 
@@ -64,7 +91,7 @@ pub fn draft(alternative: Alternative, notices: [Notice], cells: Cells) -> Draft
   key = comparison_key(text)
   var small_print = List<Finished>()
   for notice in notices {
-    if not alternative.tags.has(notice.name) { continue }
+    if not calls_for(alternative, key, notice, cells) { continue }
     filled = notice.template.fill(cells) catch unfilled {
       return :unfilled_notice(notice.name, unfilled)
     }
