@@ -8,6 +8,8 @@
 - **What if nothing fits a field?** Here that ad is withheld whole, and the others are exported.
 - **Where does small print go?** Here it has a column and a length limit of its own. A platform that
   wants it inside the description isn't catered for.
+- **Which characters are wide?** Here, Unicode's wide and full-width ones, and emoji. Those of
+  ambiguous width, such as ★ and ①, count as 1, though a platform might count them as 2.
 
 ## Rules that must always hold
 1. Each field uses my earliest wording that fits, and an ad is withheld only if a field has none.
@@ -17,3 +19,22 @@
 5. No exported ad has an unfilled slot.
 6. No exported ad has the same headline twice.
 7. The proof sheet shows me every fallback and every withheld ad.
+
+## Other rules
+- Length counts code points, so a separate accent and each part of a joined emoji count too.
+- Headlines are the same if they differ only in case, spacing, invisible characters or a character's
+  form, such as its width. A `when:` phrase is matched in the same way. Descriptions may repeat.
+- A `when:` phrase counts inside a longer word ("free" in "Freeport"), but one that starts with a
+  digit doesn't count after another digit ("0% APR" in "10% APR"). It has to lie within one field.
+- Small print has no fallbacks, and doesn't call for other small print. An ad has each piece once, in
+  the order that its fields need them, with a space between that counts toward the limit.
+- A cell is trimmed, and otherwise used as written, so a price needs its own currency sign. One that's
+  blank, or has a brace or a control character, fills no slot. As a town or a product, it's a mistake.
+- A slot that names no column is a mistake, and so is an unknown tag, placement or small print. The
+  first mistake stops the run, and leaves any earlier output as it was.
+- An ad can't contain a brace, so a platform's own `{keyword}` insertion can't be written.
+- Blank rows are skipped. Two rows with the same town and product each get their own ads.
+- The upload table is ordered by ad, then data row, then placement. It has CR LF line endings and no
+  byte-order mark. It's meant for a program, so a cell that starts with = isn't escaped.
+- A run that's cut short may leave no upload.csv, but never one beside another run's proof.txt.
+- A run that would overwrite one of its inputs is refused.
