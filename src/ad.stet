@@ -25,7 +25,10 @@ pub type Ad {
 }
   // Nothing is too long.
   claim every line in @lines {
-    @placement.counted(line.wording.text) <= @placement.limit(line.kind)
+    match line.kind {
+      :headline => @placement.counted(line.wording.text) <= @placement.headline
+      :description => @placement.counted(line.wording.text) <= @placement.description
+    }
   }
   claim @placement.counted_joined(@small_print) <= @placement.small_print
   // No wording lacks its small print.
