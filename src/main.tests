@@ -1,4 +1,5 @@
 // These tests run the real main on a simulated machine.
+import csv
 import server/scenarios { CommandResult, check_concurrent, read_file, run_command, write_file }
 
 const command = "copy.txt --data data.csv --limits limits.csv --out out"
@@ -125,5 +126,73 @@ test "whatever fails, an upload table is whole and is beside its own proof sheet
     } else {
       expect now.0 is none or now == before or now == after
     }
+  })
+}
+
+// Runs the command with one placement, which has `room` for small print.
+fn run_campaign(copy_lines: Str, data_lines: Str, room: Int = 0) -> CommandResult {
+  write_file("copy.txt", copy_lines)
+  write_file("data.csv", data_lines)
+  write_file("limits.csv", "placement,headline,description,small print,wide\nbanner,30,45,{room},1")
+  run_command(command)
+}
+
+// The exported rows, from the first headline on, with a | between cells.
+fn exported() -> List<Text> {
+  upload = read_file("out/upload.csv") else panic("nothing was exported")
+  csv.rows(upload, ',')[1..].map(row => row[4..].join("|"))
+}
+
+fn run_offers(phrases: [Str], offers: [Str], room: Int = 0) -> CommandResult {
+  triggers = phrases.map(phrase => "when: {phrase}\n").join("")
+  run_campaign(
+    "small print: terms\ntext: Terms apply.\n{triggers}ad: a\nheadline: \{offer}\nor: Visit us",
+    "town,product,offer\n" + offers.map(offer => "Ely,Sofas,{offer}\n").join(""),
+    room,
+  )
+}
+
+// Each offer goes out as it was typed, with its small print. With no room for that, it gives way.
+fn expect_small_print(phrases: [Str], offers: [Str]) {
+  expect run_offers(phrases, offers, room: 12).exit_code == 0
+  expect exported() == offers.map(offer => "{offer}|Terms apply.")
+
+  summary = "{offers.size} ads exported, {offers.size} with fallbacks. 0 ads withheld.\n"
+  expect run_offers(phrases, offers) == CommandResult { stdout: summary }
+  expect exported().all(row => row == "Visit us|")
+}
+
+test "an offer keeps its small print however it's spaced or hyphenated" with scenarios {
+  with_inputs(() => {
+    expect_small_print(["0% APR"], ["0%APR", "0 % APR", "0%-APR", "£299 0% APR", "£299 0%APR"])
+    expect_small_print(
+      ["half price", "cash back", "don't pay", "1-2 days", "-20%"],
+      [
+        "Half-price sofas",
+        "Half – price",
+        "Cashback",
+        "Don’t pay till May",
+        "In 1–2 days",
+        "Now –20%",
+      ],
+    )
+  })
+}
+
+test "other words and numbers aren't taken for an offer" with scenarios {
+  with_inputs(() => {
+    expect run_offers(
+      ["0% APR", "free", "1-2 days", "-20%", "50% off"],
+      ["10% APR", "10%APR", "Golf reels", "In 12 days", "Now 20%"],
+    ) == CommandResult { stdout: "5 ads exported, 0 with fallbacks. 0 ads withheld.\n" }
+  })
+}
+
+test "a hyphen or a missing space makes a different headline" with scenarios {
+  with_inputs(() => {
+    headlines = ["Half price", "Half-price", "Halfprice", "HALF  PRICE"].join("\nheadline: ")
+    expect run_campaign("ad: a\nheadline: {headlines}\nor: Visit us", "town,product\nEly,Sofas")
+      == CommandResult { stdout: "1 ad exported, 1 with fallbacks. 0 ads withheld.\n" }
+    expect exported() == ["Half price|Half-price|Halfprice|Visit us|"]
   })
 }
