@@ -13,19 +13,23 @@
 
 ## Rules that must always hold
 1. Each field uses my earliest wording that fits, and an ad is withheld only if a field has none.
-2. My words are never cut or changed. Only their slots are filled.
+2. My words are exported exactly as I typed them, and never cut. Only their slots are filled.
 3. Nothing is longer than its placement allows, counting wide characters as that placement does.
-4. An offer never appears without its small print.
+4. An offer never appears without its small print, however it's spaced or hyphenated, within
+   README.md's rules for finding a phrase.
 5. No exported ad has an unfilled slot.
 6. No exported ad has the same headline twice.
 7. The proof sheet shows me every fallback and every withheld ad.
 
 ## Other rules
 - Length counts code points, so a separate accent and each part of a joined emoji count too.
-- Headlines are the same if they differ only in case, spacing, invisible characters or a character's
-  form, such as its width. A `when:` phrase is matched in the same way. Descriptions may repeat.
-- A `when:` phrase counts inside a longer word ("free" in "Freeport"), but one that starts with a
-  digit doesn't count after another digit ("0% APR" in "10% APR"). It has to lie within one field.
+- Headlines are the same if they differ only in case, invisible characters or a character's form,
+  such as its width. A run of spaces counts as one space. The rules for finding a `when:` phrase
+  don't apply, so "Half price", "Half-price" and "Halfprice" are three headlines. Descriptions may
+  repeat.
+- Around a gap in a `when:` phrase or a wording, letters and digits are those of any script, and an
+  accent or a vowel sign counts as a letter. Only 0 to 9 keep a phrase from starting mid-number.
+- If a `when:` phrase starts or ends with several hyphens, only the outermost has to be there.
 - Small print has no fallbacks, and doesn't call for other small print. An ad has each piece once, in
   the order that its fields need them, with a space between that counts toward the limit.
 - A cell is trimmed, and otherwise used as written, so a price needs its own currency sign. One that's

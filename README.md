@@ -52,6 +52,22 @@ A wording *fits* if it's within its limit, it doesn't repeat an earlier headline
 in its small print has a value, and there's room left for that small print. Fields are chosen in the
 order they're written. If nothing fits one, that ad is withheld.
 
+### How a `when:` phrase is found
+- Case, invisible characters and a character's form, such as its width, make no difference. The
+  hyphen - and the dashes U+2010 to U+2015 all count as the same hyphen, and ‘ and ’ count as '.
+- A *gap* is a run of spaces and hyphens. A gap inside the phrase matches any gap in the wording, or
+  none, so `cash back` finds "cash-back" and "cashback". Between two digits there has to be one:
+  `1-2 days` doesn't find "12 days".
+- The wording may also have a gap where the phrase has none, except between two letters or two
+  digits. So `0% APR` finds "0 % APR", but `free` doesn't find "Golf reels".
+- A hyphen at either end of the phrase isn't a gap, and has to be there: `-20%` doesn't find "20%".
+- A phrase counts inside a longer word ("free" in "Freeport"), but one that starts with a digit
+  doesn't count straight after another. `0% APR` is found in "£299 0% APR", but not in "10% APR".
+- The phrase has to lie within one field.
+
+**Other spellings need their own `when:`.** `half price` doesn't find "1/2 price", and nothing warns
+you of that.
+
 ## What it writes
 **upload.csv** has a row for each ad, with every cell in quotes. Its columns are Ad, Placement, Town,
 Product, Headline 1 and so on, Description 1 and so on, and Small print.
@@ -86,4 +102,5 @@ Two million ads take about 10 seconds and 1.2 GB of memory.
 **Only tested:** reading the three files, finding `when:` phrases, which characters are wide, treating
 headlines that differ in case or spacing as the same, the order and quoting of the table's cells, the
 proof sheet, and saving through crashes and simultaneous runs. That every ad and wording is tried,
-and that the steps work together, is tested by examples and against a plain model.
+that a phrase is found across spaces and hyphens, and that the steps work together, is tested by
+examples and against plain models.

@@ -1,5 +1,6 @@
 // Drafts one of the writer's alternatives for one row of data, with the small print it calls for.
 import unicode
+import ./phrase { mentions }
 import ./template { Cells, Finished, Template, Unfilled }
 
 // One piece of small print. Any wording that contains one of the `triggers` calls for it.
@@ -39,20 +40,8 @@ fn calls_for(alternative: Alternative, key: Str, notice: Notice, cells: Cells) -
 
 fn is_triggered(trigger: Template, key: Str, cells: Cells) -> Bool {
   // A row that has no price, say, can't be quoting it.
-  phrase = trigger.fill(cells) catch _ { return false }
-  mentions(key, comparison_key(phrase))
-}
-
-// A phrase counts even inside a longer word, since words inflect and compound, and some languages
-// have no spaces. But "10% APR" doesn't mention "0% APR".
-fn mentions(text: [u8], phrase: [u8]) -> Bool {
-  is_number = phrase.first() is some(first) and first.is_digit()
-  for at in 0..text.size {
-    if is_number and at > 0 and text[at - 1].is_digit() { continue }
-    if text[at..].starts_with(phrase) { return true }
-  }
-
-  false
+  filled = trigger.fill(cells) catch _ { return false }
+  mentions(key, comparison_key(filled))
 }
 
 // The wording is the alternative's whole text, with just the small print that it calls for.

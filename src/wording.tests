@@ -236,3 +236,9 @@ test "an offer that's copied exactly never loses its small print" (signs: List<S
   if phrase.is_empty() { return }
   expect gets_small_print("{each("", "1 ", "a", "-")}{phrase}{each("", "1", "a", " -")}", phrase)
 }
+
+test "a very long gap doesn't stall the search" {
+  gap = "- ".repeat(50_000)
+  expect gets_small_print("{gap}20%", "-20%")
+  expect not gets_small_print("{gap}30%", "-20%")
+}
