@@ -196,3 +196,51 @@ test "a hyphen or a missing space makes a different headline" with scenarios {
     expect exported() == ["Half price|Half-price|Halfprice|Visit us|"]
   })
 }
+
+test "a spreadsheet error has no value, and the proof sheet says so" with scenarios {
+  with_inputs(() => {
+    rows = "Ely,Sofas,#N/A\nEly,Beds, #DIV/0! \nEly,Rugs,£5\nEly,Lamps,#1 for value"
+    expect run_campaign(
+      "ad: a\nheadline: \{product} \{price}\nor: \{product}",
+      "town,product,price\n{rows}",
+    ) == CommandResult { stdout: "4 ads exported, 2 with fallbacks. 0 ads withheld.\n" }
+
+    expect exported() == ["Sofas|", "Beds|", "Rugs £5|", "Lamps #1 for value|"]
+    expect read_file("out/proof.txt") is some(sheet)
+      and sheet.count(`not "{product} {price}": {price} is a spreadsheet error`) == 2
+  })
+}
+
+test "an offer is withheld if its small print would have a spreadsheet error" with scenarios {
+  with_inputs(() => {
+    summary = "1 ad exported, 0 with fallbacks. 1 ad withheld.\n"
+    notice = "small print: sale\ntext: Ends \{ends}.\nwhen: half price"
+    expect run_campaign(
+      "{notice}\nad: a\nheadline: Half-price \{product}",
+      "town,product,ends\nEly,Sofas,1 May\nDiss,Sofas,#REF!",
+      room: 60,
+    ) == CommandResult { exit_code: 1, stdout: summary }
+
+    expect exported() == ["Half-price Sofas|Ends 1 May."]
+    expect read_file("out/proof.txt") is some(sheet)
+      and sheet.contains(`in its small print [sale], {ends} is a spreadsheet error`)
+  })
+}
+
+test "a spreadsheet error as a town or a product is a mistake" with scenarios {
+  (row, column) = each(("#N/A,Beds", "town"), ("Diss,#NAME?", "product"))
+  with_inputs(() => {
+    expect run_campaign("ad: a\nheadline: \{product}", "town,product\nEly,Sofas\n{row}")
+      == refused("data.csv:3: the {column} is a spreadsheet error")
+    expect read_file("out/upload.csv") is none
+  })
+}
+
+test "only the client's data is searched for spreadsheet errors" with scenarios {
+  with_inputs(() => {
+    write_file("copy.txt", "small print: #NUM!\ntext: #NUM!\nad: #N/A\nheadline: #N/A [#NUM!]")
+    write_file("limits.csv", "placement,headline,description,small print,wide\n#REF!,30,45,9,1")
+    expect run_command(command).exit_code == 0
+    expect exported() == ["#N/A|#NUM!", "#N/A|#NUM!"]
+  })
+}
