@@ -22,6 +22,12 @@ table Town | text: Str {
   offer    | "Freeland"
 }
 
+table Price | cell: Str {
+  given     | "£5"
+  blank     | ""
+  error     | "#N/A"
+}
+
 type Room = Int where 0 <= it <= 12
 
 data Choice { is_headline: Bool, first: Phrase, fallbacks: [Phrase?; 3] }
@@ -30,7 +36,7 @@ data Job {
   opening: [Phrase; 3],
   others: [Choice?; 3],
   town: Town,
-  has_price: Bool,
+  price: Price,
   counts_double: Bool,
   headline_room: Room,
   description_room: Room,
@@ -58,8 +64,7 @@ fn Job.run(self) -> (List<List<Text>>, Text) {
     copy_text.add(phrases.map(phrase => phrase.source).join("\nor: ") + "\n")
   }
 
-  price = if @has_price { "£5" } else { "" }
-  client = tables.parse_client_data("town,product,price\n{@town.text},Beds,{price}")
+  client = tables.parse_client_data("town,product,price\n{@town.text},Beds,{@price.cell}")
   rooms = "{@headline_room},{@description_room},{2 * @half_small_print_room}"
   wide = if @counts_double { 2 } else { 1 }
   limits =
@@ -92,7 +97,7 @@ fn Job.model(self) -> (List<Text>?, Int) {
       if phrase.source.contains("[local]") { _ = needed.push_unique("{@town.text} only") }
       if text.contains("Free") { _ = needed.push_unique("Over £5") }
 
-      is_filled = (@has_price or not "{text}{needed}".contains("£5"))
+      is_filled = (@price == :given or not "{text}{needed}".contains("£5"))
         and @model_length(text) <= room
         and @model_length(needed.join(" ")) <= 2 * @half_small_print_room
         and not (is_headline and headlines.any(other => other.equals_no_case_ascii(text)))

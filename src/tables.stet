@@ -3,10 +3,10 @@ import unicode
 import ./mistake { Mistake }
 import ./placement { Limit, Placement, WideCount }
 import ./sheet { Row, Sheet }
-import ./template { Cells, Value }
+import ./template { Cells, ClientValue, Value }
 
 // One row of the client's data, which is a product in a town.
-pub data Listing { line: Int, town: Value, product: Value, cells: Cells }
+pub data Listing { line: Int, town: ClientValue, product: ClientValue, cells: Cells }
 pub data ClientData { columns: List<Text>, listings: List<Listing> }
 
 pub fn parse_client_data(text: Str) -> ClientData {

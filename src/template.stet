@@ -12,8 +12,18 @@ pub table Flaw | phrase: Str {
   control      | "contains a line break or another control character"
 }
 
+// What a spreadsheet saves in a cell whose formula failed.
+fn is_spreadsheet_error(text: Str) -> Bool {
+  text is "#N/A" | "#REF!" | "#VALUE!" | "#DIV/0!" | "#NAME?" | "#NUM!" | "#NULL!" | "#SPILL!"
+    | "#CALC!" | "#ERROR!"
+}
+
 pub type Value = Finished where not it.is_empty()
-pub type Cell = value(Value) | unusable(Flaw)
+
+// Nothing else can fill a slot, or be an ad's town or product.
+pub type ClientValue = Value where not is_spreadsheet_error(it)
+
+pub type Cell = value(ClientValue) | unusable(Flaw)
 
 // One row of the client's data, by column name.
 pub type Cells = Map<Text, Cell>

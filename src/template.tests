@@ -21,6 +21,29 @@ test "a cell with nothing to see fills no slot" {
   expect fill_with_town(`In {town}`, town) fails Unfilled { slot: "town", flaw: :blank }
 }
 
+const errors: List<Text> = [
+  "#N/A", "#REF!", "#VALUE!", "#DIV/0!", "#NAME?", "#NUM!", "#NULL!", "#SPILL!", "#CALC!",
+  "#ERROR!",
+]
+
+test "no spreadsheet error fills a slot, however it's padded" {
+  padding = each("", " ", "\t", "\u{a0}", "\u{3000}")
+  for error in errors {
+    expect fill_with_town(`In {town}`, "{padding}{error}{padding}") fails Unfilled { .. }
+  }
+}
+
+test "a cell that only resembles a spreadsheet error is used as written" {
+  for error in errors {
+    for town in ["{error} x", "x {error}", "#{error}", error.lower_ascii(), "{error[1..]}"] {
+      expect fill_with_town(`{town}`, town) == town
+    }
+  }
+
+  town = each("#", "#1 for sofas", "#REF", "#####")
+  expect fill_with_town(`{town}`, town) == town
+}
+
 test "a cell can't bring in a slot or a line break" {
   town = each(`{sale price}`, `}`, "\u{ff5b}town\u{ff5d}")
   expect fill_with_town(`In {town}`, town) fails Unfilled { slot: "town", flaw: :brace }
