@@ -17,7 +17,8 @@
 3. Nothing is longer than its placement allows, counting wide characters as that placement does.
 4. An offer never appears without its small print, however it's spaced or hyphenated, within
    README.md's rules for finding a phrase.
-5. No exported ad has an unfilled slot.
+5. No exported ad has an unfilled slot. No slot of it, or of its small print, is filled with a
+   spreadsheet error.
 6. No exported ad has the same headline twice.
 7. The proof sheet shows me every fallback and every withheld ad.
 
@@ -33,7 +34,8 @@
 - Small print has no fallbacks, and doesn't call for other small print. An ad has each piece once, in
   the order that its fields need them, with a space between that counts toward the limit.
 - A cell is trimmed, and otherwise used as written, so a price needs its own currency sign. One that's
-  blank, or has a brace or a control character, fills no slot. As a town or a product, it's a mistake.
+  blank or a spreadsheet error, or has a brace or a control character, fills no slot. As a town or a
+  product, it's a mistake.
 - A slot that names no column is a mistake, and so is an unknown tag, placement or small print. The
   first mistake stops the run, and leaves any earlier output as it was.
 - An ad can't contain a brace, so a platform's own `{keyword}` insertion can't be written.

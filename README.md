@@ -14,7 +14,10 @@ All three files are UTF-8. The two tables are CSV with a header row, separated b
 or tabs. Case doesn't matter in tags or in the names of columns, placements and small print.
 
 **The data** has a row for each town and product. It needs the columns `town` and `product`, and any
-column can fill a slot.
+column can fill a slot. A cell has no value if it's blank, or if it's a spreadsheet error: once
+trimmed, exactly `#N/A`, `#REF!`, `#VALUE!`, `#DIV/0!`, `#NAME?`, `#NUM!`, `#NULL!`, `#SPILL!`,
+`#CALC!` or `#ERROR!`. As a town or a product, that's a mistake. Other cells that start with #, such
+as `#1 for sofas`, are used as written.
 
 **The limits** have a row for each placement. `small print` is the room for all of an ad's small
 print together, and `wide` says whether a wide character, such as 東, counts as 1 or 2.
@@ -97,10 +100,11 @@ Two million ads take about 10 seconds and 1.2 GB of memory.
   which a `when:` phrase was found.
 - No two headlines have the same text.
 
-**Checked by a type,** at run time where need be: no wording or small print contains a brace.
+**Checked by a type,** at run time where need be: no wording or small print contains a brace, and no
+slot, town or product is filled with a spreadsheet error.
 
-**Only tested:** reading the three files, finding `when:` phrases, which characters are wide, treating
-headlines that differ in case or spacing as the same, the order and quoting of the table's cells, the
-proof sheet, and saving through crashes and simultaneous runs. That every ad and wording is tried,
-that a phrase is found across spaces and hyphens, and that the steps work together, is tested by
-examples and against plain models.
+**Only tested:** reading the three files, finding `when:` phrases, which cells are spreadsheet errors,
+which characters are wide, treating headlines that differ in case or in a run of spaces as the same,
+the order and quoting of the table's cells, the proof sheet, and saving through crashes and
+simultaneous runs. That every ad and wording is tried, that a phrase is found across spaces and
+hyphens, and that the steps work together, is tested by examples and against plain models.

@@ -62,10 +62,7 @@ fn read_records(text: Str) -> List<Record> {
 }
 
 fn Record.name(self) -> Value {
-  match template.read_cell(@heading.value) {
-    :value(name) => name
-    :unusable(flaw) => fail @heading.mistake("the name {flaw.phrase}")
-  }
+  template.read_value(@heading.value) catch flaw { fail @heading.mistake("the name {flaw.phrase}") }
 }
 
 fn read_notice(record: Record, columns: [Text]) -> Notice {

@@ -3,7 +3,7 @@ import unicode
 import ./mistake { Mistake }
 import ./placement { Limit, Placement, WideCount }
 import ./sheet { Row, Sheet }
-import ./template { Cells, ClientValue, Value }
+import ./template { Cells, ClientValue }
 
 // One row of the client's data, which is a product in a town.
 pub data Listing { line: Int, town: ClientValue, product: ClientValue, cells: Cells }
@@ -29,7 +29,10 @@ pub fn parse_placements(text: Str) -> List<Placement> {
   parsed = sheet.parse(text, ["placement", "headline", "description", "small print", "wide"])
   var placements = List<Placement>(), seen = Set<Text>()
   for row in parsed.rows {
-    name = read_label(parsed, row, "placement")
+    name = template.read_value(parsed.cell(row, "placement")) catch flaw {
+      fail Mistake { line: row.line, message: "the placement {flaw.phrase}" }
+    }
+
     if not seen.add(unicode.name_key(name)) {
       fail Mistake { line: row.line, message: "there's already a placement named \"{name}\"" }
     }
@@ -47,7 +50,7 @@ pub fn parse_placements(text: Str) -> List<Placement> {
 }
 
 // A label identifies an ad in the upload table, so there's nothing to fall back on.
-fn read_label(parsed: Sheet, row: Row, column: Str) -> Value {
+fn read_label(parsed: Sheet, row: Row, column: Str) -> ClientValue {
   match template.read_cell(parsed.cell(row, column)) {
     :value(value) => value
     :unusable(flaw) => fail Mistake { line: row.line, message: "the {column} {flaw.phrase}" }

@@ -22,6 +22,10 @@ test "a limit is never guessed" {
   }
 }
 
+test "a placement needs a name" {
+  expect placements_in(" ,2,30,90,60") fails Mistake { line: 2, message: "the placement is blank" }
+}
+
 test "a placement has one set of limits" {
   expect placements_in("search,2,30,90,60\nSearch,1,1,1,1") fails Mistake {
     line: 3,

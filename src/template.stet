@@ -10,6 +10,7 @@ pub table Flaw | phrase: Str {
   blank        | "is blank"
   brace        | "contains a brace"
   control      | "contains a line break or another control character"
+  error        | "is a spreadsheet error"
 }
 
 // What a spreadsheet saves in a cell whose formula failed.
@@ -28,12 +29,19 @@ pub type Cell = value(ClientValue) | unusable(Flaw)
 // One row of the client's data, by column name.
 pub type Cells = Map<Text, Cell>
 
+// Reads a cell of the client's data.
 pub fn read_cell(raw: Str) -> Cell {
+  value = read_value(raw) catch flaw { return :unusable(flaw) }
+  if is_spreadsheet_error(value) { :unusable(:error) } else { :value(value) }
+}
+
+// Reads a name or a cell, or fails with its Flaw.
+pub fn read_value(raw: Str) -> Value {
   text = unicode.trim(raw)
-  if text.is_empty() or is_invisible(text) { return :unusable(:blank) }
-  if has_brace(text) { return :unusable(:brace) }
-  if text.chars.any(is_control) { return :unusable(:control) }
-  :value(text)
+  if text.is_empty() or is_invisible(text) { fail Flaw.blank }
+  if has_brace(text) { fail Flaw.brace }
+  if text.chars.any(is_control) { fail Flaw.control }
+  text
 }
 
 fn is_invisible(text: Str) -> Bool {

@@ -29,7 +29,10 @@ const errors: List<Text> = [
 test "no spreadsheet error fills a slot, however it's padded" {
   padding = each("", " ", "\t", "\u{a0}", "\u{3000}")
   for error in errors {
-    expect fill_with_town(`In {town}`, "{padding}{error}{padding}") fails Unfilled { .. }
+    expect fill_with_town(`In {town}`, "{padding}{error}{padding}") fails Unfilled {
+      flaw: :error,
+      ..,
+    }
   }
 }
 
