@@ -1,15 +1,7 @@
 # Notes
 
 ## Open questions
-- **Does "fits" mean more than length?** Here it does. A wording is also passed over if one of its
-  slots has no value, if it repeats an earlier headline, or if its small print can't be attached.
-- **May an earlier field give way to a later one?** Here it never does, since each field has to use
-  its earliest wording that fits. So an ad can be withheld although another combination would do.
-- **What if nothing fits a field?** Here that ad is withheld whole, and the others are exported.
-- **Where does small print go?** Here it has a column and a length limit of its own. A platform that
-  wants it inside the description isn't catered for.
-- **Which characters are wide?** Here, Unicode's wide and full-width ones, and emoji. Those of
-  ambiguous width, such as ★ and ①, count as 1, though a platform might count them as 2.
+None.
 
 ## Rules that must always hold
 1. Each field uses my earliest wording that fits, and an ad is withheld only if a field has none.
@@ -23,6 +15,15 @@
 7. The proof sheet shows me every fallback and every withheld ad.
 
 ## Other rules
+The owner has settled the first five.
+- "Fits" means more than length. A wording is also passed over if one of its slots has no value, if
+  it repeats an earlier headline, or if its small print can't be attached.
+- An earlier field never gives way to a later one. So an ad can be withheld although another
+  combination would do.
+- If nothing fits a field, that ad is withheld whole, and the others are exported.
+- Small print has a column and a length limit of its own, and never goes inside the description.
+- Wide characters are Unicode's wide and full-width ones, and emoji. Those of ambiguous width, such
+  as ★ and ①, count as 1.
 - Length counts code points, so a separate accent and each part of a joined emoji count too.
 - Headlines are the same if they differ only in case, invisible characters or a character's form,
   such as its width. A run of spaces counts as one space. The rules for finding a `when:` phrase
