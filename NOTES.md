@@ -1,7 +1,9 @@
 # Notes
 
 ## Open questions
-None.
+- Should case follow a language's own rules? Today it follows Unicode's default ones, so `when:
+  indirim` doesn't find the Turkish "İNDİRİM", and `when: δωρεάν` doesn't find "ΔΩΡΕΑΝ", whose capitals
+  drop the accent. Each needs its own `when:`. Matching them would make some different words the same.
 
 ## Rules that must always hold
 1. Each field uses my earliest wording that fits, and an ad is withheld only if a field has none.
@@ -29,6 +31,7 @@ The owner has settled the first five.
   such as its width. A run of spaces counts as one space. The rules for finding a `when:` phrase
   don't apply, so "Half price", "Half-price" and "Halfprice" are three headlines. Descriptions may
   repeat.
+- ß is the same as ss, in a headline or a `when:` phrase, since the capitals of both are SS.
 - Around a gap in a `when:` phrase or a wording, letters and digits are those of any script, and an
   accent or a vowel sign counts as a letter. Only 0 to 9 keep a phrase from starting mid-number.
 - If a `when:` phrase starts or ends with several hyphens, only the outermost has to be there.

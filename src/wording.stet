@@ -27,7 +27,9 @@ pub fn comparison_key(text: Str) -> Text {
     if not unicode.is_default_ignorable(c) { visible.push_char(c) }
   }
 
-  unicode.words(unicode.fold_simple(unicode.nfkc(visible))).join(" ")
+  // Full folding knows that the capitals of ß are SS. It may leave an accent apart from its letter.
+  folded = unicode.fold_full(unicode.nfkc(visible))
+  unicode.words(unicode.nfc(folded)).join(" ")
 }
 
 // `key` is that of the alternative's filled text, so an offer that comes from the data counts too.

@@ -70,6 +70,30 @@ test "texts that read the same have the same key" {
   expect comparison_key(variant) == "café sale"
 }
 
+test "an offer in capitals keeps its small print, even if they're spelled with more letters" {
+  expect gets_small_print("GROSSE RABATTE", "große Rabatte")
+  expect gets_small_print("Große Rabatte", "GROSSE RABATTE")
+  expect comparison_key("GROSSE SOFAS") == comparison_key("Große Sofas")
+}
+
+test "every character has the same key in each case and form" {
+  set_time_limit(120s)
+  for code in 0..0x30000 {  // No later character has another case or form.
+    c = Char.of(u32(code)) else continue
+    text = "{c}"
+    for variant in [
+      unicode.upper(text),
+      unicode.lower(text),
+      unicode.nfd(text),
+      unicode.nfkd(text),
+    ] {
+      // Unicode pairs I with i, and leaves the Turkish ı by itself. See NOTES.md.
+      if variant == text or c == 'ı' { continue }
+      expect (code, comparison_key(variant)) == (code, comparison_key(text))
+    }
+  }
+}
+
 test "accents and punctuation tell texts apart" {
   expect comparison_key(each("cafe sale", "café sale!")) != comparison_key("café sale")
 }
