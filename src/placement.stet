@@ -30,7 +30,8 @@ pub fn Placement.limit(self, kind: FieldKind) -> Limit {
 // Every code point counts, even one that takes no room on screen, such as a combining accent.
 // Counting less could pass a text that the platform then rejects.
 pub spec fn Placement.counted(self, text: Str) -> Int {
-  text.char_list().sum(c => if unicode.char_width(c) == 2 { Int(@wide) } else { 1 })
+  text.char_list()
+    .sum(c => if unicode.char_width(c) == 2 or is_wide_mark(c) { Int(@wide) } else { 1 })
 }
 
 // The count for these texts with a space between each two.
@@ -51,4 +52,9 @@ pub fn Placement.joined_length(self, texts: [Finished]) -> Int {
   if texts.is_empty() { 0 } else { texts.sum(text => @length(text)) + texts.size - 1 }
 }
 
-fn is_wide(c: Char) -> Bool { unicode.char_width(c) == 2 }
+fn is_wide(c: Char) -> Bool { unicode.char_width(c) == 2 or is_wide_mark(c) }
+
+// Unicode lists these marks as wide, but `char_width` gives the room that they take, which is none.
+fn is_wide_mark(c: Char) -> Bool {
+  c is '\u{302a}'..='\u{302d}' | '\u{3099}' | '\u{309a}' | '\u{16fe4}'
+}

@@ -20,6 +20,21 @@ test "wide characters count as the placement says" {
 
 test "a separate accent counts as a character" { expect lengths("e\u{301}") == (2, 2) }
 
+test "a separate accent is wide if Unicode says so, though it takes no room on screen" {
+  expect lengths("か\u{3099}") == (2, 4)
+  mark = each("\u{302a}", "\u{302b}", "\u{302c}", "\u{302d}", "\u{3099}", "\u{309a}", "\u{16fe4}")
+  expect lengths(mark) == (1, 2)
+}
+
+test "characters of ambiguous width count once" { expect lengths("★①§") == (3, 3) }
+
+test "each part of a joined emoji counts" {
+  expect lengths("👍\u{1f3fd}") == (2, 4)
+  expect lengths("👩\u{200d}🔧") == (3, 5)
+  expect lengths("\u{2764}\u{fe0f}") == (2, 2)
+  expect lengths("🇬🇧") == (2, 2)
+}
+
 test "the length of several texts is that of the joined text" (
   placement: Placement,
   texts: List<Finished>,
