@@ -33,17 +33,17 @@ pub fn comparison_key(text: Str) -> Text {
 }
 
 // `key` is that of the alternative's filled text, so an offer that comes from the data counts too.
-fn calls_for(alternative: Alternative, key: Str, notice: Notice, cells: Cells) -> Bool {
+fn calls_for(alternative: Alternative, key: [Char], notice: Notice, cells: Cells) -> Bool {
   claim if alternative.tags.has(notice.name) { result }
 
   alternative.tags.has(notice.name)
     or notice.triggers.any(trigger => is_triggered(trigger, key, cells))
 }
 
-fn is_triggered(trigger: Template, key: Str, cells: Cells) -> Bool {
+fn is_triggered(trigger: Template, key: [Char], cells: Cells) -> Bool {
   // A row that has no price, say, can't be quoting it.
   filled = trigger.fill(cells) catch _ { return false }
-  mentions(key, comparison_key(filled))
+  mentions(key, comparison_key(filled).char_list())
 }
 
 // The wording is the alternative's whole text, with just the small print that it calls for.
@@ -55,13 +55,14 @@ pub spec fn Wording.is_drafted_from(
 ) -> Bool {
   alternative.template.fills_to(cells, @text)
     and every notice in notices {
-      if calls_for(alternative, @key, notice, cells) {
+      if calls_for(alternative, @key.char_list(), notice, cells) {
         any text in @small_print { notice.template.fills_to(cells, text) }
       }
     }
     and every text in @small_print {
       any notice in notices {
-        calls_for(alternative, @key, notice, cells) and notice.template.fills_to(cells, text)
+        calls_for(alternative, @key.char_list(), notice, cells)
+          and notice.template.fills_to(cells, text)
       }
     }
 }
@@ -74,15 +75,21 @@ pub fn draft(alternative: Alternative, notices: [Notice], cells: Cells) -> Draft
   claim if result is not :ready(_) and alternative.template.can_fill(cells) {
     any notice in notices {
       not notice.template.can_fill(cells)
-        and calls_for(alternative, comparison_key(alternative.template.fill(cells)), notice, cells)
+        and calls_for(
+          alternative,
+          comparison_key(alternative.template.fill(cells)).char_list(),
+          notice,
+          cells,
+        )
     }
   }
 
   text = alternative.template.fill(cells) catch unfilled { return :unfilled(unfilled) }
   key = comparison_key(text)
+  chars = key.char_list()
   var small_print = List<Finished>()
   for notice in notices {
-    if not calls_for(alternative, key, notice, cells) { continue }
+    if not calls_for(alternative, chars, notice, cells) { continue }
     filled = notice.template.fill(cells) catch unfilled {
       return :unfilled_notice(notice.name, unfilled)
     }
