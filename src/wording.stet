@@ -22,14 +22,19 @@ pub type Draft = ready(Wording) | unfilled(Unfilled) | unfilled_notice(name: Tex
 // Two texts have the same key if they differ only in case, spacing, invisible characters or the
 // form of a character, such as its width.
 pub fn comparison_key(text: Str) -> Text {
+  // ASCII has no invisible characters or other forms.
+  folded = if text.is_ascii() { text.lower_ascii() } else { fold(text) }
+  unicode.words(folded).join(" ")
+}
+
+fn fold(text: Str) -> Text {
   var visible = ""
   for c in text.chars {
     if not unicode.is_default_ignorable(c) { visible.push_char(c) }
   }
 
   // Full folding knows that the capitals of ß are SS. It may leave an accent apart from its letter.
-  folded = unicode.fold_full(unicode.nfkc(visible))
-  unicode.words(unicode.nfc(folded)).join(" ")
+  unicode.nfc(unicode.fold_full(unicode.nfkc(visible)))
 }
 
 // `key` is that of the alternative's filled text, so an offer that comes from the data counts too.
