@@ -123,9 +123,20 @@ pub spec fn Template.fills_to(self, cells: Cells, text: Str) -> Bool {
   @can_fill(cells) and text.bytes == @pieces.flat_map(piece => filled(piece, cells))
 }
 
+// The template has this slot, and its cell has this flaw.
+pub spec fn Template.lacks(self, unfilled: Unfilled, cells: Cells) -> Bool {
+  (any piece in @pieces { piece is :slot(column) and column == unfilled.slot })
+    and match cells.get(unfilled.slot) {
+      some(:value(_)) => false
+      some(:unusable(flaw)) => flaw == unfilled.flaw
+      none => unfilled.flaw == :missing
+    }
+}
+
 pub fn Template.fill(self, cells: Cells) -> Finished {
   claim succeeds == @can_fill(cells)
   claim if succeeds { @fills_to(cells, result) }
+  claim if fails unfilled { @lacks(unfilled, cells) }
 
   var text = ""
   for piece in @pieces {

@@ -1,6 +1,6 @@
 // Drafts one of the writer's alternatives for one row of data, with the small print it calls for.
 import unicode
-import ./phrase { mentions }
+import ./phrase { is_found, mentions, stands_at }
 import ./template { Cells, Finished, Template, Unfilled }
 
 // One piece of small print. Any wording that contains one of the `triggers` calls for it.
@@ -37,10 +37,19 @@ fn fold(text: Str) -> Text {
   unicode.nfc(unicode.fold_full(unicode.nfkc(visible)))
 }
 
-// `key` is that of the alternative's filled text, so an offer that comes from the data counts too.
-fn calls_for(alternative: Alternative, key: [Char], notice: Notice, cells: Cells) -> Bool {
-  claim if alternative.tags.has(notice.name) { result }
+// The rule for calling for small print. `text` is the alternative once it's filled in, so an offer
+// that comes from the data counts too.
+spec fn needs(alternative: Alternative, text: Str, notice: Notice, cells: Cells) -> Bool {
+  alternative.tags.has(notice.name)
+    or any trigger in notice.triggers { is_quoted(trigger, text, cells) }
+}
 
+spec fn is_quoted(trigger: Template, text: Str, cells: Cells) -> Bool {
+  trigger.fill(cells) returns offer
+    and is_found(comparison_key(text).char_list(), comparison_key(offer).char_list())
+}
+
+fn calls_for(alternative: Alternative, key: [Char], notice: Notice, cells: Cells) -> Bool {
   alternative.tags.has(notice.name)
     or notice.triggers.any(trigger => is_triggered(trigger, key, cells))
 }
@@ -60,34 +69,36 @@ pub spec fn Wording.is_drafted_from(
 ) -> Bool {
   alternative.template.fills_to(cells, @text)
     and every notice in notices {
-      if calls_for(alternative, @key.char_list(), notice, cells) {
-        any text in @small_print { notice.template.fills_to(cells, text) }
-      }
+      if needs(alternative, @text, notice, cells) { @carries(notice, cells) }
     }
     and every text in @small_print {
       any notice in notices {
-        calls_for(alternative, @key.char_list(), notice, cells)
-          and notice.template.fills_to(cells, text)
+        needs(alternative, @text, notice, cells) and notice.template.fills_to(cells, text)
       }
     }
 }
 
+spec fn Wording.carries(self, notice: Notice, cells: Cells) -> Bool {
+  any text in @small_print { notice.template.fills_to(cells, text) }
+}
+
+// Only a slot with no value keeps a draft from being ready, and the draft names such a slot.
+pub spec fn Draft.is_of(self, alternative: Alternative, notices: [Notice], cells: Cells) -> Bool {
+  match self {
+    :ready(wording) => wording.is_drafted_from(alternative, notices, cells)
+    :unfilled(unfilled) => alternative.template.lacks(unfilled, cells)
+    :unfilled_notice(name, unfilled) => alternative.template.fill(cells) returns text
+      and any notice in notices {
+        notice.name == name
+          and needs(alternative, text, notice, cells)
+          and notice.template.lacks(unfilled, cells)
+      }
+  }
+}
+
 pub fn draft(alternative: Alternative, notices: [Notice], cells: Cells) -> Draft {
   require alternative.tags.all(tag => notices.any(notice => notice.name == tag))
-  claim if result is :ready(wording) { wording.is_drafted_from(alternative, notices, cells) }
-
-  // Only a slot with no value keeps a draft from being ready.
-  claim if result is not :ready(_) and alternative.template.can_fill(cells) {
-    any notice in notices {
-      not notice.template.can_fill(cells)
-        and calls_for(
-          alternative,
-          comparison_key(alternative.template.fill(cells)).char_list(),
-          notice,
-          cells,
-        )
-    }
-  }
+  claim result.is_of(alternative, notices, cells)
 
   text = alternative.template.fill(cells) catch unfilled { return :unfilled(unfilled) }
   key = comparison_key(text)
@@ -103,4 +114,30 @@ pub fn draft(alternative: Alternative, notices: [Notice], cells: Cells) -> Draft
   }
 
   :ready(Wording { text, key, small_print })
+}
+
+// An offer that's there letter for letter, once case and form are set aside, has its small print.
+pub proof fn exact_offer_has_small_print(
+  wording: Wording,
+  alternative: Alternative,
+  notices: [Notice],
+  cells: Cells,
+  notice: Notice,
+  trigger: Template,
+  at: Int,
+) {
+  require wording.is_drafted_from(alternative, notices, cells)
+  require notices.has(notice), notice.triggers.has(trigger)
+  claim if trigger.fill(cells) returns offer
+      and comparison_key(offer) returns key
+      and stands_at(wording.key, key, at) {
+    wording.carries(notice, cells)
+  }
+
+  if trigger.fill(cells) returns offer
+      and comparison_key(offer) returns key
+      and stands_at(wording.key, key, at) {
+    phrase.exact_phrase_is_found(wording.key, key, at)
+    prove is_quoted(trigger, wording.text, cells)
+  }
 }
