@@ -35,11 +35,11 @@ pub type Ad {
   claim every line in @lines {
     every text in line.wording.small_print { @small_print.has(text) }
   }
-  // No headline appears twice.
+  // No headline appears twice, even in another case or form.
   claim every i, later in @lines {
     every j in 0..i {
       if later.kind == :headline and @lines[j].kind == :headline {
-        @lines[j].wording.text != later.wording.text
+        @lines[j].wording.text != later.wording.text and @lines[j].wording.key != later.wording.key
       }
     }
   }
@@ -54,19 +54,58 @@ spec fn merged(texts: [Finished], more: [Finished]) -> [Finished] {
 }
 
 // The small print of all these lines, with each text once, in the order that it's first needed.
-spec fn small_print_of(lines: [Line]) -> [Finished] {
+pub spec fn small_print_of(lines: [Line]) -> [Finished] {
   last = lines.last() else return []
   merged(small_print_of(lines[..lines.size - 1]), last.wording.small_print)
 }
 
 // What it means for a draft to fit, after the lines that are already chosen.
-spec fn fits(draft: Draft, kind: FieldKind, earlier: [Line], placement: Placement) -> Bool {
+pub spec fn fits(draft: Draft, kind: FieldKind, earlier: [Line], placement: Placement) -> Bool {
   draft is :ready(wording)
     and placement.counted(wording.text) <= placement.limit(kind)
     and not (kind == :headline
       and any line in earlier { line.kind == :headline and line.wording.key == wording.key })
     and placement.counted_joined(merged(small_print_of(earlier), wording.small_print))
       <= placement.small_print
+}
+
+// What the obstacle says of the draft is true.
+pub spec fn Obstacle.is_true_of(
+  self,
+  draft: Draft,
+  kind: FieldKind,
+  earlier: [Line],
+  placement: Placement,
+) -> Bool {
+  match self {
+    :unfilled(unfilled) => draft is :unfilled(actual) and actual == unfilled
+    :unfilled_notice(name, unfilled) =>
+      draft is :unfilled_notice(notice, actual) and notice == name and actual == unfilled
+    :too_long(text, length) => draft is :ready(wording)
+      and wording.text == text
+      and length == placement.counted(text)
+      and length > placement.limit(kind)
+    :repeated_headline(text) => draft is :ready(wording)
+      and wording.text == text
+      and kind == :headline
+      and any line in earlier { line.kind == :headline and line.wording.key == wording.key }
+    :small_print_too_long(text, length) => draft is :ready(wording)
+      and wording.text == text
+      and length == placement.counted_joined(merged(small_print_of(earlier), wording.small_print))
+      and length > placement.small_print
+  }
+}
+
+// These are the obstacles to the field's first drafts, in order.
+spec fn explains(
+  obstacles: [Obstacle],
+  field: Candidates,
+  earlier: [Line],
+  placement: Placement,
+) -> Bool {
+  obstacles.size <= field.drafts.size and every i, obstacle in obstacles {
+    obstacle.is_true_of(field.drafts[i], field.kind, earlier, placement)
+  }
 }
 
 spec fn is_earliest_fit(
@@ -81,6 +120,7 @@ spec fn is_earliest_fit(
     and field.drafts[chosen] == :ready(line.wording)
     and fits(field.drafts[chosen], field.kind, earlier, placement)
     and every i in 0..chosen { not fits(field.drafts[i], field.kind, earlier, placement) }
+    and explains(line.passed_over, field, earlier, placement)
 }
 
 pub fn compose(fields: [Candidates], placement: Placement) -> Outcome {
@@ -93,8 +133,11 @@ pub fn compose(fields: [Candidates], placement: Placement) -> Outcome {
   }
 
   // An ad is withheld only if choosing in that way leads to a field where nothing fits.
-  claim if result is :withheld(ad, _) {
-    ad.lines.size < fields.size
+  claim if result is :withheld(ad, obstacles) {
+    ad.placement == placement
+      and ad.lines.size < fields.size
+      and obstacles.size == fields[ad.lines.size].drafts.size
+      and explains(obstacles, fields[ad.lines.size], ad.lines, placement)
       and every i, line in ad.lines { is_earliest_fit(line, fields[i], ad.lines[..i], placement) }
       and every draft in fields[ad.lines.size].drafts {
         not fits(draft, fields[ad.lines.size].kind, ad.lines, placement)
@@ -120,6 +163,10 @@ fn Ad.add_earliest_fit(edit self, field: Candidates) -> List<Obstacle>? {
   } else {
     @lines == old @lines
       and every draft in field.drafts { not fits(draft, field.kind, @lines, @placement) }
+  }
+
+  claim if result is some(obstacles) {
+    obstacles.size == field.drafts.size and explains(obstacles, field, @lines, @placement)
   }
 
   var passed_over = List<Obstacle>()

@@ -21,6 +21,9 @@ pub data Placement {
 }
 
 pub fn Placement.limit(self, kind: FieldKind) -> Limit {
+  // The code and the claims on choosing both call this, so they couldn't show a slip in it.
+  claim result == if kind == :headline { @headline } else { @description }
+
   match kind {
     :headline => @headline
     :description => @description
