@@ -37,19 +37,21 @@ fn fold(text: Str) -> Text {
   unicode.nfc(unicode.fold_full(unicode.nfkc(visible)))
 }
 
-// The rule for calling for small print. `text` is the alternative once it's filled in, so an offer
+// The rule for calling for small print. `key` is that of the alternative's filled text, so an offer
 // that comes from the data counts too.
-spec fn needs(alternative: Alternative, text: Str, notice: Notice, cells: Cells) -> Bool {
+spec fn needs(alternative: Alternative, key: [Char], notice: Notice, cells: Cells) -> Bool {
+  opaque
   alternative.tags.has(notice.name)
-    or any trigger in notice.triggers { is_quoted(trigger, text, cells) }
+    or any trigger in notice.triggers { is_quoted(trigger, key, cells) }
 }
 
-spec fn is_quoted(trigger: Template, text: Str, cells: Cells) -> Bool {
-  trigger.fill(cells) returns offer
-    and is_found(comparison_key(text).char_list(), comparison_key(offer).char_list())
+spec fn is_quoted(trigger: Template, key: [Char], cells: Cells) -> Bool {
+  trigger.fill(cells) returns offer and is_found(key, comparison_key(offer).char_list())
 }
 
 fn calls_for(alternative: Alternative, key: [Char], notice: Notice, cells: Cells) -> Bool {
+  claim result == needs(alternative, key, notice, cells)
+
   alternative.tags.has(notice.name)
     or notice.triggers.any(trigger => is_triggered(trigger, key, cells))
 }
@@ -67,13 +69,15 @@ pub spec fn Wording.is_drafted_from(
   notices: [Notice],
   cells: Cells,
 ) -> Bool {
+  opaque
   alternative.template.fills_to(cells, @text)
     and every notice in notices {
-      if needs(alternative, @text, notice, cells) { @carries(notice, cells) }
+      if needs(alternative, @key.char_list(), notice, cells) { @carries(notice, cells) }
     }
     and every text in @small_print {
       any notice in notices {
-        needs(alternative, @text, notice, cells) and notice.template.fills_to(cells, text)
+        needs(alternative, @key.char_list(), notice, cells)
+          and notice.template.fills_to(cells, text)
       }
     }
 }
@@ -84,13 +88,14 @@ spec fn Wording.carries(self, notice: Notice, cells: Cells) -> Bool {
 
 // Only a slot with no value keeps a draft from being ready, and the draft names such a slot.
 pub spec fn Draft.is_of(self, alternative: Alternative, notices: [Notice], cells: Cells) -> Bool {
+  opaque
   match self {
     :ready(wording) => wording.is_drafted_from(alternative, notices, cells)
     :unfilled(unfilled) => alternative.template.lacks(unfilled, cells)
     :unfilled_notice(name, unfilled) => alternative.template.fill(cells) returns text
       and any notice in notices {
         notice.name == name
-          and needs(alternative, text, notice, cells)
+          and needs(alternative, comparison_key(text).char_list(), notice, cells)
           and notice.template.lacks(unfilled, cells)
       }
   }
@@ -138,6 +143,6 @@ pub proof fn exact_offer_has_small_print(
       and comparison_key(offer) returns key
       and stands_at(wording.key, key, at) {
     phrase.exact_phrase_is_found(wording.key, key, at)
-    prove is_quoted(trigger, wording.text, cells)
+    prove is_quoted(trigger, wording.key.char_list(), cells)
   }
 }
