@@ -42,6 +42,36 @@ pub spec fn Placement.counted_joined(self, texts: [Finished]) -> Int {
   texts.sum(text => @counted(text)) + max(texts.size - 1, 0)
 }
 
+// So a limit on `counted_joined` is a limit on the cell that's exported.
+pub proof fn joined_text_is_counted(placement: Placement, texts: [Finished], joined: Str) {
+  require joined.bytes == texts.map(text => text.bytes).join(" ")
+  claim placement.counted(joined) == placement.counted_joined(texts)
+  decreases texts.size
+
+  if texts.size > 1 {
+    spec rest = texts[..texts.size - 1]
+    spec last = texts[texts.size - 1]
+    prove texts.map(text => text.bytes)[..texts.size - 1] == rest.map(text => text.bytes)
+    spec size = rest.map(text => text.bytes).join(" ").size
+    prove joined.bytes == rest.map(text => text.bytes).join(" ") + " ".bytes + last.bytes
+    prove joined.bytes[size] == ' '
+    utf8_chars_cut(joined.bytes, size)
+    spec before: Str = joined[..size]
+    joined_text_is_counted(placement, rest, before)
+    utf8_chars_join(" ".bytes, last.bytes)
+    prove joined.bytes[size..] == " ".bytes + last.bytes
+    prove utf8_chars(joined) == utf8_chars(before) + [32] + utf8_chars(last)
+    spec chars = before.char_list() + [' '] + last.char_list()
+    prove chars.map(c => Int(u32(c))) == joined.char_list().map(c => Int(u32(c)))
+    prove chars.size == joined.char_list().size
+    prove every i in 0..chars.size { chars[i] == joined.char_list()[i] } by {
+      prove chars.map(c => Int(u32(c)))[i] == joined.char_list().map(c => Int(u32(c)))[i]
+    }
+
+    prove joined.char_list() == chars
+  }
+}
+
 pub fn Placement.length(self, text: Str) -> Int {
   claim result == @counted(text)
 
