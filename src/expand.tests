@@ -94,9 +94,7 @@ fn Campaign.run(self) -> (Text, Text) {
   client = tables.parse_client_data(data_text)
   placements = tables.parse_placements(limits_text)
   expansion = all(deck.parse(copy_text, client.columns, placements), client.listings)
-  var sheet = List<u8>()
-  expansion.proof_sheet.write(piece => sheet.extend(piece))
-  (expansion.upload.text, sheet.utf8_lossy())
+  (expansion.upload.text, expansion.proof_sheet.written().utf8_lossy())
 }
 
 fn Limits.length(self, text: Str) -> Int {

@@ -1,9 +1,11 @@
 // The sheet that tells the writer which ads were withheld or needed a fallback, and why.
+part proof_sheet_layout
+
 import ./ad { Ad, Obstacle, Outcome }
 import ./deck { AdCopy, Field }
-import ./placement { Placement }
+import ./placement { FieldKind, Placement }
 import ./tables { Listing }
-import ./template { Unfilled }
+import ./template { Template, Unfilled }
 
 type Section { ads: Int = 0, text: Text = "" }
 
@@ -15,10 +17,20 @@ fn Section.add(edit self, entry: Str) {
 pub type ProofSheet { first_choices: Int, fallbacks: Section, withheld: Section }
 
 pub fn ProofSheet.new() -> ProofSheet {
+  claim result.shows([])
+
   ProofSheet { first_choices: 0, fallbacks: Section {}, withheld: Section {} }
 }
 
 pub fn ProofSheet.add(edit self, ad_copy: AdCopy, listing: Listing, outcome: Outcome) {
+  spec made = Made { ad_copy, listing, outcome }
+  claim @withheld.text.bytes == (old @withheld.text).bytes + made.withheld_entry()
+  claim @fallbacks.text.bytes == (old @fallbacks.text).bytes + made.fallback_entry()
+  claim @withheld.ads == old @withheld.ads + if made.is_withheld() { 1 } else { 0 }
+  claim @fallbacks.ads == old @fallbacks.ads + if made.has_fallback() { 1 } else { 0 }
+  claim @first_choices + @fallbacks.ads + @withheld.ads
+    == old @first_choices + old @fallbacks.ads + old @withheld.ads + 1
+
   match outcome {
     :complete(ad) if ad.lines.all(line => line.passed_over.is_empty()) => @first_choices += 1
     :complete(ad) => {
@@ -39,6 +51,8 @@ pub fn ProofSheet.add(edit self, ad_copy: AdCopy, listing: Listing, outcome: Out
 pub fn ProofSheet.has_withheld(self) -> Bool { @withheld.ads > 0 }
 
 pub fn ProofSheet.summary(self) -> Text {
+  claim result.bytes == @totals()
+
   exported = (@first_choices + @fallbacks.ads).with_noun("ad", "ads")
   withheld = @withheld.ads.with_noun("ad", "ads")
   "{exported} exported, {@fallbacks.ads.with_commas()} with fallbacks. {withheld} withheld."
@@ -52,12 +66,29 @@ pub fn ProofSheet.write<E>(self, add: fn([u8]) fails E) {
   add(@fallbacks.text)
 }
 
+// All that `write` writes. It's for claims and tests, since a run can't spare the memory.
+pub fn ProofSheet.written(self) -> List<u8> {
+  claim result == @layout()
+
+  var bytes = List<u8>()
+  @write(piece => bytes.extend(piece))
+  bytes
+}
+
 fn describe_lines(ad_copy: AdCopy, listing: Listing, ad: Ad) -> Text {
+  claim result.bytes == title(ad_copy, listing, ad) + chosen_lines(ad_copy.fields, ad)
+
   var text = "{ad_copy.name} / {ad.placement.name} / {listing.town} / {listing.product}"
   text.add(" (data line {listing.line})\n")
   for at, line in ad.lines {
+    invariant text.bytes
+      == title(ad_copy, listing, ad)
+        + range_list(0, at).flat_map(i => chosen_line(ad_copy.fields, ad, i))
+
+    spec before = text
     text.add("  {label(ad_copy.fields, at)}: {line.wording.text}\n")
     text.add(describe_obstacles(ad_copy.fields[at], line.passed_over, ad.placement))
+    prove text.bytes == before.bytes + chosen_line(ad_copy.fields, ad, at)
   }
 
   text
@@ -65,13 +96,21 @@ fn describe_lines(ad_copy: AdCopy, listing: Listing, ad: Ad) -> Text {
 
 // The heading of this field's column in the upload table.
 fn label(fields: [Field], at: Int) -> Text {
+  claim result.bytes == column_name(fields, at)
+
   kind = fields[at].kind
   kind.heading(fields[..=at].count(field => field.kind == kind))
 }
 
 fn describe_obstacles(field: Field, obstacles: [Obstacle], placement: Placement) -> Text {
+  claim result.bytes == rejections(field, obstacles, placement)
+
   var lines = ""
   for at, obstacle in obstacles {
+    invariant lines.bytes
+      == range_list(0, at).flat_map(i => rejection_line(field, obstacles, i, placement))
+
+    spec before = lines
     written = field.alternatives[at].template
     lines.add(match obstacle {
       :unfilled(unfilled) => rejection(written.source(), describe_slot(unfilled))
@@ -85,6 +124,8 @@ fn describe_obstacles(field: Field, obstacles: [Obstacle], placement: Placement)
         "the small print would come to {length}, and the limit is {placement.small_print}",
       )
     })
+
+    prove lines.bytes == before.bytes + rejection_line(field, obstacles, at, placement)
   }
 
   lines

@@ -6,10 +6,7 @@ fn proof_for(copy_text: Str, rows: Str) -> Text {
   client = tables.parse_client_data("town,product,price\n{rows}")
   limits = tables.parse_placements("placement,headline,description,small print,wide\nfeed,8,20,9,2")
   expansion = expand.all(deck.parse(copy_text, client.columns, limits), client.listings)
-
-  var bytes = List<u8>()
-  expansion.proof_sheet.write(piece => bytes.extend(piece))
-  bytes.utf8_lossy()
+  expansion.proof_sheet.written().utf8_lossy()
 }
 
 test "an ad that has all its first choices is only counted" {

@@ -92,10 +92,22 @@ pub fn parse(source: Str, columns: [Text], line: Int) -> Template {
 
 // The wording with its slots left unfilled.
 pub fn Template.source(self) -> Text {
+  claim result.bytes == @as_written()
+
   @pieces
     .map(piece => match piece {
       :words(words) => "{words}"
       :slot(column) => "\{{column}}"
+    })
+    .join("")
+}
+
+pub spec fn Template.as_written(self) -> [u8] {
+  opaque
+  @pieces
+    .map(piece => match piece {
+      :words(words) => words.bytes
+      :slot(column) => "\{{column}}".bytes
     })
     .join("")
 }
