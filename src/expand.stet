@@ -1,27 +1,129 @@
 // Makes every ad in the deck for every listing and placement.
-import ./ad { Ad, Candidates, Line, Obstacle, Outcome, fits, small_print_of }
+part proofs/expand
+
+import ./ad { Ad, Candidates, Line, Obstacle, Outcome, explains, fits, small_print_of }
 import ./deck { AdCopy, Deck, Field }
-import ./placement { Placement }
-import ./proof_sheet { ProofSheet }
+import ./placement { FieldKind, Placement }
+import ./proof_sheet { Made, ProofSheet }
 import ./tables { Listing }
 import ./template { Cells }
-import ./upload { Upload }
-import ./wording { Notice }
+import ./upload { Column, Upload, ad_row, header_row }
+import ./wording { Draft, Notice }
 
-pub data Expansion { upload: Upload, proof_sheet: ProofSheet }
+// `made` is only for the claims, which tie both outputs to the same list of ads.
+pub type Expansion {
+  pub readonly upload: Upload,
+  pub readonly proof_sheet: ProofSheet,
+  pub readonly made: ProofOnly<List<Made>> = proof_only([]),
+}
+  claim @upload.text.bytes == header_row(@upload.columns()) + rows(@upload.columns(), @made)
+  claim @proof_sheet.shows(@made)
+
+// A row for each complete ad, and nothing for a withheld one.
+spec fn rows(columns: [Column], ads: [Made]) -> [u8] {
+  ads.flat_map(made => if made.outcome is :complete(ad) {
+    ad_row(columns, made.ad_copy.name, made.listing, ad)
+  } else {
+    []
+  })
+}
+
+// An ad that the inputs ask for.
+spec data Order { ad_copy: AdCopy, listing: Listing, placement: Placement }
+
+spec fn order_of(made: Made) -> Order {
+  ad = match made.outcome {
+    :complete(ad) | :withheld(ad, _) => ad
+  }
+
+  Order { ad_copy: made.ad_copy, listing: made.listing, placement: ad.placement }
+}
+
+spec fn orders(ads: [AdCopy], listings: [Listing]) -> [Order] {
+  ads.flat_map(ad_copy => orders_for_ad(ad_copy, listings))
+}
+
+spec fn orders_for_ad(ad_copy: AdCopy, listings: [Listing]) -> [Order] {
+  listings.flat_map(listing => ad_copy.placements.map(placement => Order {
+    ad_copy,
+    listing,
+    placement,
+  }))
+}
+
+spec fn are_right(ads: [Made], notices: [Notice]) -> Bool {
+  every made in ads {
+    is_right(
+      made.outcome,
+      made.ad_copy.fields,
+      order_of(made).placement,
+      notices,
+      made.listing.cells,
+    )
+  }
+}
 
 pub fn all(deck: Deck, listings: [Listing]) -> Expansion {
+  // Each ad is made once for each listing and each of its placements, in that order.
+  claim identical(result.made.map(made => order_of(made)), orders(deck.ads, listings))
+  claim are_right(result.made, deck.notices)
+
   var expansion = Expansion { upload: Upload(deck), proof_sheet: ProofSheet() }
-  for ad_copy in deck.ads {
-    for listing in listings {
-      for outcome in outcomes(ad_copy, deck.notices, listing.cells) {
-        if outcome is :complete(ad) { expansion.upload.add(ad_copy.name, listing, ad) }
-        expansion.proof_sheet.add(ad_copy, listing, outcome)
-      }
+  for i, ad_copy in deck.ads {
+    invariant identical(expansion.made.map(made => order_of(made)), orders(deck.ads[..i], listings))
+    invariant are_right(expansion.made, deck.notices)
+    invariant every other in deck.ads { expansion.upload.has_room_for(other) }
+
+    for j, listing in listings {
+      invariant identical(
+        expansion.made.map(made => order_of(made)),
+        orders(deck.ads[..i], listings) + orders_for_ad(ad_copy, listings[..j]),
+      )
+      invariant are_right(expansion.made, deck.notices)
+      invariant every other in deck.ads { expansion.upload.has_room_for(other) }
+
+      expansion.add_each_placement(ad_copy, deck.notices, listing)
     }
   }
 
   expansion
+}
+
+fn Expansion.add_each_placement(edit self, ad_copy: AdCopy, notices: [Notice], listing: Listing) {
+  proved require @upload.has_room_for(ad_copy) and are_right(@made, notices)
+  claim identical(
+    @made.map(made => order_of(made)),
+    (old @made).map(made => order_of(made))
+      + ad_copy.placements.map(placement => Order { ad_copy, listing, placement }),
+  )
+  claim are_right(@made, notices)
+  claim every kind: FieldKind { @upload.room(kind) == (old @upload).room(kind) }
+
+  for at, outcome in outcomes(ad_copy, notices, listing.cells) {
+    invariant identical(
+      @made.map(made => order_of(made)),
+      (old @made).map(made => order_of(made))
+        + ad_copy.placements[..at].map(placement => Order { ad_copy, listing, placement }),
+    )
+    invariant are_right(@made, notices)
+    invariant every kind: FieldKind { @upload.room(kind) == (old @upload).room(kind) }
+
+    @add(ad_copy, listing, outcome)
+  }
+}
+
+fn Expansion.add(edit self, ad_copy: AdCopy, listing: Listing, outcome: Outcome) {
+  proved require @upload.has_room_for(ad_copy)
+  proved require if outcome is :complete(ad) {
+    ad.lines.map(line => line.kind) == ad_copy.fields.map(field => field.kind)
+  }
+
+  claim identical(@made, old @made + [Made { ad_copy, listing, outcome }])
+  claim every kind: FieldKind { @upload.room(kind) == (old @upload).room(kind) }
+
+  if outcome is :complete(ad) { @upload.add(ad_copy.name, listing, ad) }
+  @proof_sheet.add(ad_copy, listing, outcome)
+  @made = proof_only(@made + [Made { ad_copy, listing, outcome }])
 }
 
 // None of the field's first alternatives fits after the `earlier` lines, each for the reason given.
@@ -33,11 +135,13 @@ spec fn rules_out(
   notices: [Notice],
   cells: Cells,
 ) -> Bool {
+  opaque
   obstacles.size <= field.alternatives.size and every i, obstacle in obstacles {
-    draft = wording.draft(field.alternatives[i], notices, cells)
-    draft.is_of(field.alternatives[i], notices, cells)
-      and not fits(draft, field.kind, earlier, placement)
-      and obstacle.is_true_of(draft, field.kind, earlier, placement)
+    any draft: Draft {
+      draft.is_of(field.alternatives[i], notices, cells)
+        and not fits(draft, field.kind, earlier, placement)
+        and obstacle.is_true_of(draft, field.kind, earlier, placement)
+    }
   }
 }
 
@@ -61,6 +165,7 @@ spec fn is_right(
   notices: [Notice],
   cells: Cells,
 ) -> Bool {
+  opaque
   match outcome {
     :complete(ad) => ad.placement == placement
       and has_earliest_fits(ad, fields, notices, cells)
@@ -86,14 +191,9 @@ fn outcomes(ad_copy: AdCopy, notices: [Notice], cells: Cells) -> List<Outcome> {
     drafts: field.alternatives.map(alternative => wording.draft(alternative, notices, cells)),
   })
 
-  prove every i, field in ad_copy.fields {
-    fields[i].kind == field.kind
-      and fields[i].drafts.size == field.alternatives.size
-      and every j, alternative in field.alternatives {
-        fields[i].drafts[j] == wording.draft(alternative, notices, cells)
-          and fields[i].drafts[j].is_of(alternative, notices, cells)
-      }
-  }
-
-  ad_copy.placements.map(placement => ad.compose(fields, placement))
+  ad_copy.placements.map(placement => {
+    outcome = ad.compose(fields, placement)
+    proof composed_ad_is_right(fields, ad_copy.fields, placement, notices, cells)
+    outcome
+  })
 }

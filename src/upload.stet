@@ -1,6 +1,6 @@
 // The upload table: CSV with every cell in quotes, and a row for each ad.
 import ./ad { Ad }
-import ./deck { Deck }
+import ./deck { AdCopy, Deck }
 import ./placement { FieldKind }
 import ./tables { Listing }
 
@@ -8,9 +8,15 @@ import ./tables { Listing }
 pub type Upload { headlines: Size, descriptions: Size, pub readonly text: Text }
 
 // The claims describe the header and every row from one list of columns.
-spec type Column = name | placement | town | product | field(FieldKind, number: Int) | small_print
+pub spec type Column =
+  | name
+  | placement
+  | town
+  | product
+  | field(FieldKind, number: Int)
+  | small_print
 
-spec fn Upload.columns(self) -> [Column] {
+pub spec fn Upload.columns(self) -> [Column] {
   [Column.name, :placement, :town, :product]
     + range_list(0, @headlines).map(i => Column.field(:headline, i + 1))
     + range_list(0, @descriptions).map(i => Column.field(:description, i + 1))
@@ -51,24 +57,26 @@ spec fn as_csv(cells: [[u8]]) -> [u8] {
   cells.map(cell => `"`.bytes + cell.replace(`"`, `""`) + `"`.bytes).join(",") + "\r\n".bytes
 }
 
-pub spec fn Upload.header(self) -> [u8] { as_csv(@columns().map(column => heading(column))) }
+pub spec fn header_row(columns: [Column]) -> [u8] { as_csv(columns.map(column => heading(column))) }
 
-pub spec fn Upload.row(self, name: Str, listing: Listing, ad: Ad) -> [u8] {
+pub spec fn ad_row(columns: [Column], name: Str, listing: Listing, ad: Ad) -> [u8] {
   opaque
-  as_csv(@columns().map(column => content(column, name, listing, ad)))
+  as_csv(columns.map(column => content(column, name, listing, ad)))
 }
 
 pub spec fn Upload.room(self, kind: FieldKind) -> Int {
   if kind == :headline { @headlines } else { @descriptions }
 }
 
-pub fn Upload.new(deck: Deck) -> Upload {
-  claim result.text.bytes == result.header()
-  claim every kind: FieldKind {
-    every ad_copy in deck.ads {
-      ad_copy.fields.count(field => field.kind == kind) <= result.room(kind)
-    }
+pub spec fn Upload.has_room_for(self, ad_copy: AdCopy) -> Bool {
+  every kind: FieldKind {
+    ad_copy.fields.count(field => field.kind == kind) <= @room(kind)
   }
+}
+
+pub fn Upload.new(deck: Deck) -> Upload {
+  claim result.text.bytes == header_row(result.columns())
+  claim every ad_copy in deck.ads { result.has_room_for(ad_copy) }
 
   headlines = columns_needed(deck, :headline)
   descriptions = columns_needed(deck, :description)
@@ -94,7 +102,9 @@ fn columns_needed(deck: Deck, kind: FieldKind) -> Size {
 }
 
 pub fn Upload.add(edit self, name: Str, listing: Listing, ad: Ad) {
-  claim @text.bytes == (old @text).bytes + (old self).row(name, listing, ad)
+  // There's a column for every line.
+  proved require every kind: FieldKind { ad.lines.count(line => line.kind == kind) <= @room(kind) }
+  claim @text.bytes == (old @text).bytes + ad_row(@columns(), name, listing, ad)
   claim @headlines == old @headlines and @descriptions == old @descriptions
 
   labels: List<Text> = [name, ad.placement.name, listing.town, listing.product]
