@@ -88,3 +88,47 @@ test "a line that's out of place is refused" {
   expect complaint("ad: a\ndescription: x") == "1: this ad has no headline"
   expect complaint("ad:\nheadline: x") == "1: the name is blank"
 }
+
+// Whatever a writer might type in a wording, and what it stands for in Ely.
+table Keys   | typed: Str | meant: Str {
+  word       | "Sale"     | "Sale"
+  tag_name   | "or:"      | "or:"
+  hash       | "#"        | "#"
+  space      | " "        | " "
+  no_break   | "\u{a0}"   | "\u{a0}"
+  invisible  | "\u{ad}"   | "\u{ad}"
+  accent     | "e\u{301}" | "e\u{301}"
+  full_width | "ＯＦＦ"   | "ＯＦＦ"
+  dash       | "–"        | "–"
+  quotes     | `"’`       | `"’`
+  backslash  | `\n`       | `\n`
+  opening    | "[["       | "["
+  closing    | "]]"       | "]"
+  slot       | `{town}`   | "Ely"
+  loose_slot | `{ TOWN }` | "Ely"
+}
+
+test "a wording is read exactly as it was typed, wherever it stands" (keys: List<Keys>) {
+  typed = "<{keys.map(key => key.typed).join("")}>"
+  deck = parsed("""
+    small print: terms
+    text: {typed}
+    when: {typed}
+    ad: a
+    headline: {typed}
+    or:{typed}[terms]
+    description: {typed} [terms]\r
+
+    """)
+
+  [notice] = deck.notices else panic("there's one piece of small print")
+  alternatives = deck.ads[0].fields.flat_map(field => field.alternatives)
+  expect alternatives.map(alternative => alternative.tags.join("")) == ["", "terms", "terms"]
+
+  cells: template.Cells = Map.of_pairs([("town", :value("Ely"))])
+  templates =
+    alternatives.map(alternative => alternative.template) + [notice.template, notice.triggers[0]]
+  for read in templates {
+    expect read.fill(cells) == "<{keys.map(key => key.meant).join("")}>"
+  }
+}

@@ -53,3 +53,42 @@ test "a listing needs a real town and product" {
     message: "the product contains a brace",
   }
 }
+
+table Entry | typed: Str  | value: Str? {
+  plain     | "£5"        | "£5"
+  padded    | "\u{a0}£5 " | "£5"
+  spaced    | "31  March" | "31  March"
+  commas    | "1,099,000" | "1,099,000"
+  semicolon | "a;b;c;d"   | "a;b;c;d"
+  quote     | `55" TV`    | `55" TV`
+  zeros     | "007.50"    | "007.50"
+  blank     | ""          | none
+  error     | " #REF!"    | none
+  two_lines | "a\nb"      | none
+}
+
+test "each cell is read as written, under its own column" (rows: List<[Entry; 3]>) {
+  if rows.is_empty() { return }
+  s = each(",", ";", "\t")
+  var text = "A{s}Product{s}B{s}Town{s}C\r\n"
+  for at, row in rows {
+    quoted = row.map(entry => `"` + entry.typed.replace(`"`, `""`) + `"`)
+    text.add("{quoted[0]}{s}p{at}{s}{quoted[1]}{s}t{at}{s}{quoted[2]}\r\n")
+  }
+
+  listings = parse_client_data(text).listings
+  expect listings.size == rows.size
+  var line = 2
+  for at, listing in listings {
+    expect listing.line == line and listing.town == "t{at}" and listing.product == "p{at}"
+    line += 1 + rows[at].count(entry => entry == :two_lines)
+    for i, column in ["a", "b", "c"] {
+      cell = listing.cells.get(column) else panic("every column has a cell")
+      if rows[at][i].value is some(value) {
+        expect cell == :value(value)
+      } else {
+        expect cell is :unusable(_)
+      }
+    }
+  }
+}

@@ -31,6 +31,8 @@ pub type Cells = Map<Text, Cell>
 
 // Reads a cell of the client's data.
 pub fn read_cell(raw: Str) -> Cell {
+  claim if result is :value(value) { value == unicode.trim(raw) }
+
   value = read_value(raw) catch flaw { return :unusable(flaw) }
   if is_spreadsheet_error(value) { :unusable(:error) } else { :value(value) }
 }
