@@ -44,6 +44,8 @@ The owner has settled the first five.
   product, it's a mistake.
 - A slot that names no column is a mistake, and so is an unknown tag, placement or small print. The
   first mistake stops the run, and leaves any earlier output as it was.
+- A line ends at LF or CR LF. A comment with any other line break inside it, such as a lone CR, is a
+  mistake, since it would hide what looks like the next line.
 - An ad can't contain a brace, so a platform's own `{keyword}` insertion can't be written.
 - Blank rows are skipped. Two rows with the same town and product each get their own ads.
 - The upload table is ordered by ad, then data row, then placement. It has CR LF line endings and no

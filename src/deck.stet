@@ -38,6 +38,13 @@ fn read_records(text: Str) -> List<Record> {
   for index, raw in text.trim_prefix("\u{feff}").lines() {
     line = index + 1
     content = unicode.trim(raw)
+    if content.starts_with("#") and content.chars.any(is_line_break) {
+      fail Mistake {
+        line,
+        message: "this comment has an unusual line break in it. Start a new line instead",
+      }
+    }
+
     if content.is_empty() or content.starts_with("#") { continue }
     (tag, some(value)) = content.cut(':')
       else fail Mistake { line, message: "expected a tag and a colon, such as \"headline:\"" }
@@ -59,6 +66,11 @@ fn read_records(text: Str) -> List<Record> {
   }
 
   records
+}
+
+// An editor may show a new line after one of these, so a "when:" there would be lost unnoticed.
+fn is_line_break(c: Char) -> Bool {
+  c is '\r' | '\u{b}' | '\u{c}' | '\u{85}' | '\u{2028}' | '\u{2029}'
 }
 
 fn Record.name(self) -> Value {

@@ -132,3 +132,11 @@ test "a wording is read exactly as it was typed, wherever it stands" (keys: List
     expect read.fill(cells) == "<{keys.map(key => key.meant).join("")}>"
   }
 }
+
+test "a comment can't hide a line that an editor shows below it" {
+  line_break = each("\r", "\u{b}", "\u{c}", "\u{85}", "\u{2028}", "\u{2029}")
+  opening = "ad: a\nheadline: Free\nsmall print: terms\ntext: x\n# Offers"
+  expect complaint("{opening}{line_break}when: free")
+    == "5: this comment has an unusual line break in it. Start a new line instead"
+  expect complaint("{opening}\tand prices{line_break}\nwhen: free") == "accepted"
+}
