@@ -97,7 +97,7 @@ pub spec fn Obstacle.is_true_of(
 }
 
 // These are the obstacles to the field's first drafts, in order.
-pub spec fn explains(
+spec fn explains(
   obstacles: [Obstacle],
   field: Candidates,
   earlier: [Line],

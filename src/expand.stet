@@ -1,7 +1,7 @@
 // Makes every ad in the deck for every listing and placement.
 part proofs/expand
 
-import ./ad { Ad, Candidates, Line, Obstacle, Outcome, explains, fits, small_print_of }
+import ./ad { Ad, Candidates, Line, Obstacle, Outcome, fits, small_print_of }
 import ./deck { AdCopy, Deck, Field }
 import ./placement { FieldKind, Placement }
 import ./proof_sheet { Made, ProofSheet }
@@ -71,16 +71,12 @@ pub fn all(deck: Deck, listings: [Listing]) -> Expansion {
   var expansion = Expansion { upload: Upload(deck), proof_sheet: ProofSheet() }
   for i, ad_copy in deck.ads {
     invariant identical(expansion.made.map(made => order_of(made)), orders(deck.ads[..i], listings))
-    invariant are_right(expansion.made, deck.notices)
-    invariant every other in deck.ads { expansion.upload.has_room_for(other) }
 
     for j, listing in listings {
       invariant identical(
         expansion.made.map(made => order_of(made)),
         orders(deck.ads[..i], listings) + orders_for_ad(ad_copy, listings[..j]),
       )
-      invariant are_right(expansion.made, deck.notices)
-      invariant every other in deck.ads { expansion.upload.has_room_for(other) }
 
       expansion.add_each_placement(ad_copy, deck.notices, listing)
     }

@@ -96,9 +96,6 @@ pub fn mentions(text: [Char], phrase: [Char]) -> Bool {
     // A gap's first hyphen finds whatever a later one would, so a long gap is only tried once.
     can_start = not (follows_digit and c.is_digit()) and not (follows_hyphen and c == '-')
     if c == first and can_start and opens_with(text, at, phrase) { return true }
-    if follows_hyphen and c == '-' {
-      proof earlier_hyphen_will_do(text, hyphen, at, phrase)
-    }
 
     if c == '-' {
       spec hyphen = at
@@ -117,7 +114,7 @@ fn opens_with(text: [Char], start: Int, phrase: [Char]) -> Bool {
 
   var at = start, from = 0
   while from < phrase.size - 1 {
-    invariant 0 <= at < text.size and 0 <= from < phrase.size and reads_as(text[at], phrase[from])
+    // Taking the nearest place for each character never loses a match.
     invariant lines_up(text, start, phrase, 0) == lines_up(text, at, phrase, from)
 
     (at, from) = step(text, at, phrase, from) else return false

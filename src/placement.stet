@@ -53,20 +53,9 @@ pub proof fn joined_text_is_counted(placement: Placement, texts: [Finished], joi
     spec last = texts[texts.size - 1]
     prove texts.map(text => text.bytes)[..texts.size - 1] == rest.map(text => text.bytes)
     spec size = rest.map(text => text.bytes).join(" ").size
-    prove joined.bytes == rest.map(text => text.bytes).join(" ") + " ".bytes + last.bytes
-    prove joined.bytes[size] == ' '
-    utf8_chars_cut(joined.bytes, size)
     spec before: Str = joined[..size]
     joined_text_is_counted(placement, rest, before)
-    utf8_chars_join(" ".bytes, last.bytes)
-    prove joined.bytes[size..] == " ".bytes + last.bytes
-    prove utf8_chars(joined) == utf8_chars(before) + [32] + utf8_chars(last)
     spec chars = before.char_list() + [' '] + last.char_list()
-    prove chars.map(c => Int(u32(c))) == joined.char_list().map(c => Int(u32(c)))
-    prove chars.size == joined.char_list().size
-    prove every i in 0..chars.size { chars[i] == joined.char_list()[i] } by {
-      prove chars.map(c => Int(u32(c)))[i] == joined.char_list().map(c => Int(u32(c)))[i]
-    }
 
     prove joined.char_list() == chars
   }

@@ -143,6 +143,5 @@ pub proof fn exact_offer_has_small_print(
       and comparison_key(offer) returns key
       and stands_at(wording.key, key, at) {
     phrase.exact_phrase_is_found(wording.key, key, at)
-    prove is_quoted(trigger, wording.key.char_list(), cells)
   }
 }

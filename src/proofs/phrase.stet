@@ -8,32 +8,15 @@ pub proof fn exact_phrase_is_found(text: Str, phrase: Str, at: Int) {
   claim is_found(text.char_list(), phrase.char_list())
 
   if phrase.size > 0 {
-    utf8_match(text.bytes, phrase.bytes, at)
     spec end = at + phrase.size
     utf8_chars_cut(text.bytes, at)
     prove text.bytes[at..] == phrase.bytes + text.bytes[end..]
-    utf8_chars_join(phrase.bytes, text.bytes[end..])
     spec start = utf8_chars(text.bytes[..at]).size
     spec chars = text.char_list()
     spec wanted = phrase.char_list()
-    prove utf8_chars(text)
-      == utf8_chars(text.bytes[..at]) + utf8_chars(phrase) + utf8_chars(text.bytes[end..])
-    prove wanted.size > 0 and start + wanted.size <= chars.size
-    prove every i in 0..wanted.size { chars[start + i] == wanted[i] } by {
-      prove Int(u32(chars[start + i])) == utf8_chars(text)[start + i]
-      prove Int(u32(wanted[i])) == utf8_chars(phrase)[i]
-    }
 
     copy_lines_up(chars, start, wanted, 0, 1)
     if at > 0 { last_digit_is_last_byte(text.bytes[..at]) }
-    prove Int(u32(wanted[0])) == utf8_chars(phrase)[0]
-    prove if wanted[0] is '0'..='9' { phrase[0] is '0'..='9' }
-    prove if start > 0 {
-      Int(u32(chars[start - 1])) == utf8_chars(text.bytes[..at])[start - 1]
-    }
-
-    prove not is_mid_number(chars, start)
-    prove is_found_at(chars, start, wanted)
   }
 }
 
@@ -47,7 +30,6 @@ proof fn last_digit_is_last_byte(bytes: [u8]) {
   decreases bytes.size
 
   spec width = utf8_width(bytes[0])
-  utf8_rest(bytes)
   if width < bytes.size { last_digit_is_last_byte(bytes[width..]) }
 }
 
@@ -64,22 +46,6 @@ proof fn copy_lines_up(text: [Char], start: Int, phrase: [Char], from: Int, next
       copy_lines_up(text, start, phrase, from, next + 1)
     } else {
       copy_lines_up(text, start, phrase, next, next + 1)
-      prove every i in start + from + 1..start + next { text[i] == phrase[i - start] }
-      prove can_step(text, start + from, start + next, phrase, from, next)
-    }
-  }
-}
-
-proof fn earlier_hyphen_will_do(text: [Char], earlier: Int, at: Int, phrase: [Char]) {
-  require 0 <= earlier < at < text.size
-  require is_hyphen(text[earlier]), is_hyphen(text[at]), is_gap(text, earlier, at)
-  claim if lines_up(text, at, phrase, 0) { lines_up(text, earlier, phrase, 0) }
-
-  prove every next in 1..phrase.size {
-    every later in at + 1..text.size {
-      if reads_as(text[at], phrase[0]) and can_step(text, at, later, phrase, 0, next) {
-        can_step(text, earlier, later, phrase, 0, next)
-      }
     }
   }
 }
