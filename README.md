@@ -69,7 +69,7 @@ order they're written. If nothing fits one, that ad is withheld.
 - The phrase has to lie within one field.
 
 **Other spellings need their own `when:`.** `half price` doesn't find "1/2 price", and nothing warns
-you of that.
+you of that. So do capitals that follow one language's own rules: `indirim` doesn't find "İNDİRİM".
 
 ## What it writes
 **upload.csv** has a row for each ad, with every cell in quotes. Its columns are Ad, Placement, Town,
@@ -91,20 +91,38 @@ Product, Headline 1 and so on, Description 1 and so on, and Small print.
 Two million ads take about 10 seconds and 1.2 GB of memory.
 
 ## How sure it is
-**Proved** of each ad, from the inputs as they were read up to the cells of its row:
-- Each line is one of the writer's wordings for that field, whole, with every slot filled.
-- From a field's list of wordings, the earliest that fits is chosen. An ad is withheld only if,
-  after the earlier fields' choices, a field has none that fits.
+**Proved,** from the inputs as they were read to the bytes of the two outputs:
+- Every ad is made once for each data row and each of its placements, in that order.
+- Each line is the writer's earliest wording for that field that fits, whole, with every slot filled.
+  An ad is withheld only if, after the earlier fields' choices, a field has none that fits.
 - No line, and no ad's small print, is longer than its placement allows.
-- A wording that's tagged `[NAME]` comes with that small print, whole and filled in. So does one in
-  which a `when:` phrase was found.
-- No two headlines have the same text.
+- An ad has just the small print that its lines call for, whole and filled in. A line calls for it by
+  a `[NAME]`, or by a `when:` phrase that the rules above find.
+- A phrase that's in the line letter for letter is always found, unless it starts with a digit
+  straight after another.
+- No two of an ad's headlines are the same.
+- The table has a row for each ad that wasn't withheld, and no other. Each line has a column, and
+  each cell is in quotes, under its own heading.
+- The proof sheet has an entry for just the ads that were withheld or needed a fallback. It lists
+  each wording that was passed over, with a reason that's true. Its totals count each ad once.
+
+**Where the proofs stop.** Phrases and headlines are compared after case, form, invisible characters
+and runs of spaces have been evened out, and the proofs take that step as given. So "letter for
+letter" means after it: `cafe` isn't in "café", even if the accent was typed separately. They also
+take as given which characters are wide, letters or digits. They say nothing of a run that crashes
+or runs out of memory.
 
 **Checked by a type,** at run time where need be: no wording or small print contains a brace, and no
-slot, town or product is filled with a spreadsheet error.
+slot, town or product is filled with a spreadsheet error. That each `[NAME]` names some small print
+is checked as the copy is read, and again whenever the wording is used.
 
-**Only tested:** reading the three files, finding `when:` phrases, which cells are spreadsheet errors,
-which characters are wide, treating headlines that differ in case or in a run of spaces as the same,
-the order and quoting of the table's cells, the proof sheet, and saving through crashes and
-simultaneous runs. That every ad and wording is tried, that a phrase is found across spaces and
-hyphens, and that the steps work together, is tested by examples and against plain models.
+**Only tested:**
+- Reading the three files, including which cells have no value, and why. Drawn wordings and tables
+  have to read back as they were typed.
+- Evening out case and form, which is tried on every character that has another, and which characters
+  are wide, which is tried by examples.
+- The order of one line's pieces of small print, that the table has no spare columns, and that a CSV
+  reader gets its cells back.
+- Exit codes, and saving the two files, through crashes and simultaneous runs.
+- That the steps work together. Both outputs are compared, byte for byte, with a plain model's, for
+  drawn campaigns of several ads, rows and placements.
