@@ -1,9 +1,10 @@
 # Notes
 
 ## Open questions
-- Should case follow a language's own rules? Today it follows Unicode's default ones, so `when:
-  indirim` doesn't find the Turkish "İNDİRİM", and `when: δωρεάν` doesn't find "ΔΩΡΕΑΝ", whose capitals
-  drop the accent. Each needs its own `when:`. Matching them would make some different words the same.
+- Should case follow a language's own rules? Today it follows Unicode's default ones, so
+  `when: indirim` doesn't find the Turkish "İNDİRİM", and `when: δωρεάν` doesn't find "ΔΩΡΕΑΝ", whose
+  capitals drop the accent. Each needs its own `when:`, and such pairs are two headlines. Matching
+  them would make some different words the same.
 - Is an emoji wide if it's normally drawn as text, such as ❤ or ™? Today it counts as 1, and so do
   the selector that turns it into a picture, and each of a flag's two letters.
 

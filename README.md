@@ -119,8 +119,8 @@ is checked as the copy is read, and again whenever the wording is used.
 **Only tested:**
 - Reading the three files, including which cells have no value, and why. Drawn wordings and tables
   have to read back as they were typed.
-- Evening out case and form, which is tried on every character that has another, and which characters
-  are wide, which is tried by examples.
+- Evening out case and form, which is tried on every character but the Turkish ı.
+- Which characters are wide, by examples.
 - The order of one line's pieces of small print, that the table has no spare columns, and that a CSV
   reader gets its cells back.
 - Exit codes, and saving the two files, through crashes and simultaneous runs.
