@@ -179,6 +179,15 @@ test "an offer keeps its small print however it's spaced or hyphenated" with sce
   })
 }
 
+test "an offer keeps its small print after a bullet, a footnote or a unit" with scenarios {
+  with_inputs(() => {
+    expect_small_print(
+      ["0% APR", "50%OFF", "2980万円", "½ price"],
+      ["①0% APR", "①50%OFF ②送料無料", "Sofas¹0% APR", "70㎡2980万円", "①½ price"],
+    )
+  })
+}
+
 test "other words and numbers aren't taken for an offer" with scenarios {
   with_inputs(() => {
     expect run_offers(
