@@ -94,6 +94,39 @@ test "every character has the same key in each case and form" {
   }
 }
 
+test "nothing but a digit can hide the offer that follows it" {
+  set_time_limit(120s)
+  for code in 0x20..0x20000 {  // No later character is a number, in any form.
+    c = Char.of(u32(code)) else continue
+    if unicode.is_digit(c) { continue }
+    text = template.read_value("{c}0% APR") catch _ { continue }  // No wording can contain it.
+    expect (code, gets_small_print(text, "0% APR")) == (code, true)
+  }
+}
+
+// A reader takes digits for one number if they look alike, whatever their width.
+table Numerals | digits: Str            | look: Str {
+  plain        | "0123456789"           | "plain"
+  wide         | "０１２３４５６７８９" | "plain"
+  raised       | "⁰¹²³⁴⁵⁶⁷⁸⁹"           | "raised"
+  lowered      | "₀₁₂₃₄₅₆₇₈₉"           | "lowered"
+  circled      | "⓪①②③④⑤⑥⑦⑧⑨"           | "circled"
+}
+
+fn Numerals.digit(self, value: Int) -> Char { @digits.char_list()[value] }
+
+test "two digits are one number just if they look alike" {
+  (left, right, invisible) = (each(Numerals.all), each(Numerals.all), each("", "\u{200b}"))
+  for tens in 0..10 {
+    for ones in 0..10 {
+      text = "{left.digit(tens)}{invisible}{right.digit(ones)}% off"
+      is_one_number = left.look == right.look
+      expect (text, gets_small_print(text, "{tens}{ones}% off")) == (text, is_one_number)
+      expect (text, gets_small_print(text, "{ones}% off")) == (text, not is_one_number)
+    }
+  }
+}
+
 test "accents and punctuation tell texts apart" {
   expect comparison_key(each("cafe sale", "café sale!")) != comparison_key("café sale")
 }
