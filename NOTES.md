@@ -35,6 +35,9 @@ The owner has settled the first five.
   don't apply, so "Half price", "Half-price" and "Halfprice" are three headlines. Descriptions may
   repeat.
 - ß is the same as ss, in a headline or a `when:` phrase, since the capitals of both are SS.
+- Two digits are one number if both are ordinary, of any width, or both raised, lowered or circled.
+  Any others, and those in signs such as ⑩, ½ and ㎡, are read with a space between, in a headline
+  or a `when:` phrase. So "10²" and "102" are two headlines.
 - Around a gap in a `when:` phrase or a wording, letters and digits are those of any script, and an
   accent or a vowel sign counts as a letter. Only 0 to 9 keep a phrase from starting mid-number.
 - If a `when:` phrase starts or ends with several hyphens, only the outermost has to be there.

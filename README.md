@@ -66,6 +66,8 @@ order they're written. If nothing fits one, that ad is withheld.
 - A hyphen at either end of the phrase isn't a gap, and has to be there: `-20%` doesn't find "20%".
 - A phrase counts inside a longer word ("free" in "Freeport"), but one that starts with a digit
   doesn't count straight after another. `0% APR` is found in "£299 0% APR", but not in "10% APR".
+- Digits that look different are separate numbers, as if a space stood between them. So `0% APR` is
+  found in "①0% APR", and `2980万円` in "70㎡2980万円".
 - The phrase has to lie within one field.
 
 **Other spellings need their own `when:`.** `half price` doesn't find "1/2 price", and nothing warns
@@ -119,7 +121,8 @@ is checked as the copy is read, and again whenever the wording is used.
 **Only tested:**
 - Reading the three files, including which cells have no value, and why. Drawn wordings and tables
   have to read back as they were typed.
-- Evening out case and form, which is tried on every character but the Turkish ı.
+- Evening out case and form, which is tried on every character but the Turkish ı, and telling where
+  one number ends and the next begins.
 - Which characters are wide, by examples.
 - The order of one line's pieces of small print, that the table has no spare columns, and that a CSV
   reader gets its cells back.

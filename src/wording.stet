@@ -28,13 +28,39 @@ pub fn comparison_key(text: Str) -> Text {
 }
 
 fn fold(text: Str) -> Text {
-  var visible = ""
+  var visible = "", previous = ' '
   for c in text.chars {
-    if not unicode.is_default_ignorable(c) { visible.push_char(c) }
+    if unicode.is_default_ignorable(c) { continue }
+    if are_separate_numbers(previous, c) { visible.push(' ') }
+    visible.push_char(c)
+    previous = c
   }
 
   // Full folding knows that the capitals of ß are SS. It may leave an accent apart from its letter.
   unicode.nfc(unicode.fold_full(unicode.nfkc(visible)))
+}
+
+// NFKC turns ①, ² and ㎡ into plain digits, which mustn't join the number beside them.
+fn are_separate_numbers(left: Char, right: Char) -> Bool {
+  if not (may_be_number(left) and may_be_number(right)) { return false }
+  if digit_style(left) is some(style) and digit_style(right) == style { return false }
+  (unicode.nfkc("{left}").char_list().last() is some(end) and unicode.is_digit(end))
+    and (unicode.nfkc("{right}").char_list().first() is some(start) and unicode.is_digit(start))
+}
+
+fn may_be_number(c: Char) -> Bool {
+  unicode.category(c) is :decimal_number | :other_number | :other_symbol
+}
+
+type DigitStyle = plain | raised | lowered | circled
+
+fn digit_style(c: Char) -> DigitStyle? {
+  match c {
+    '⁰' | '¹' | '²' | '³' | '⁴'..='⁹' => :raised
+    '₀'..='₉' => :lowered
+    '⓪' | '①'..='⑨' => :circled
+    else => if unicode.is_digit(c) { :plain } else { none }
+  }
 }
 
 // The rule for calling for small print. `key` is that of the alternative's filled text, so an offer
