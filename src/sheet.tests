@@ -23,3 +23,14 @@ test "a cell can't end up under the wrong name" {
   expect parse("town,price\nEly,\"£5", []) fails Mistake { line: 2, .. }
   expect parse("price,Price\n£5,£6", []) fails Mistake { line: 1, .. }
 }
+
+test "a blank row is skipped, even if it's short or above the header" {
+  sheet = parse(each("town,price\n  \nEly,£5", ",\ntown,price\nEly,£5"), ["town"])
+  expect sheet.columns == ["town", "price"]
+  expect sheet.rows == [Row { line: 3, cells: ["Ely", "£5"] }]
+}
+
+test "commas in a heading aren't taken for the separator" {
+  sheet = parse("town;product;size (w, h, d, cm)\nUlm;Sofa;200, 80, 90", ["town", "product"])
+  expect sheet.rows == [Row { line: 2, cells: ["Ulm", "Sofa", "200, 80, 90"] }]
+}
