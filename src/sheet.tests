@@ -34,3 +34,51 @@ test "commas in a heading aren't taken for the separator" {
   sheet = parse("town;product;size (w, h, d, cm)\nUlm;Sofa;200, 80, 90", ["town", "product"])
   expect sheet.rows == [Row { line: 2, cells: ["Ulm", "Sofa", "200, 80, 90"] }]
 }
+
+table Content | text: Str {
+  nothing     | ""
+  space       | " "
+  word        | "sofa"
+  commas      | "w, h, d, cm"
+  semicolons  | "w; h; d; cm"
+  tabs        | "w\th\td\tcm"
+  bars        | "w|h|d|cm"
+  quote       | `55" TV`
+}
+
+type BlankCells = Int where 1 <= it <= 5
+data BlankRow { cells: BlankCells, is_spaced: Bool }
+data DrawnRow { blank_before: BlankRow?, note: Content }
+
+// A spreadsheet quotes only the cells that need it.
+fn saved(cells: [Str], separator: Str) -> Text {
+  quoted = cells.map(cell => if cell.contains(separator) or cell.has('"') {
+    `"` + cell.replace(`"`, `""`) + `"`
+  } else {
+    "{cell}"
+  })
+
+  quoted.join(separator) + "\r\n"
+}
+
+test "a table reads back as saved, whatever its headings and blank rows are" (
+  header: DrawnRow,
+  first: DrawnRow,
+  more: List<DrawnRow>,
+) {
+  separator = each(",", ";", "\t")
+  var text = "", rows = List<Row>()
+  for at, row in [header, first] + more {
+    if row.blank_before is some(blank) {
+      text.add(saved(List.filled(blank.cells, if blank.is_spaced { " " } else { "" }), separator))
+    }
+
+    town = if at == 0 { "town" } else { "Ely" }
+    rows.push(Row { line: text.count("\n") + 1, cells: [town, row.note.text] })
+    text.add(saved([town, row.note.text], separator))
+  }
+
+  sheet = parse(text, ["town"])
+  expect sheet.columns == ["town", header.note.text.trim()]
+  expect sheet.rows == rows[1..]
+}
