@@ -9,29 +9,57 @@ pub data Row { line: Int, cells: List<Text> }
 pub type Sheet { pub readonly columns: List<Text>, pub readonly rows: List<Row> }
 
 pub fn parse(text: Str, required: [Str]) -> Sheet {
-  sheet = read(text) catch e { fail Mistake { line: e.line, message: "{e.kind.message()}" } }
+  var reader = csv.reader(text, find_separator(text, required))
+  header = read_header(edit reader)
   for name in required {
-    if not sheet.columns.has(name) {
-      fail Mistake { line: 1, message: "there's no column named \"{name}\"" }
+    if not header.cells.has(name) { fail header.mistake("there's no column named \"{name}\"") }
+  }
+
+  names = header.cells.filter(name => not name.is_empty())
+  if Set.of(names).size < names.size { fail header.mistake("two columns have the same name") }
+
+  var rows = List<Row>()
+  while next_row(edit reader) is some(row) {
+    if row.cells.size != header.cells.size {
+      fail row.mistake("a row has a different number of cells than the header")
     }
+
+    rows.push(row)
   }
 
-  if sheet.rows.is_empty() {
-    fail Mistake { line: 1, message: "there are no rows under the header" }
-  }
-
-  sheet
+  if rows.is_empty() { fail header.mistake("there are no rows under the header") }
+  Sheet { columns: header.cells, rows }
 }
 
-fn read(text: Str) -> Sheet {
-  var reader = csv.named_reader(text, csv.guess_separator(text)), rows = List<Row>()
-  reader.rename_columns(name => unicode.name_key(name))
-  while reader.next() {
-    if reader.row.all(cell => cell.is_blank()) { continue }
-    rows.push(Row { line: reader.line, cells: reader.row })
+fn Row.mistake(self, message: Str) -> Mistake { Mistake { line: @line, message } }
+
+// The separator is one that gives the header its required columns. If none does, the likeliest
+// gives the most useful complaint.
+fn find_separator(text: Str, required: [Str]) -> csv.Separator {
+  likeliest = csv.guess_separator(text)
+  for separator in [likeliest, ',', ';', '\t'] {
+    var reader = csv.reader(text, separator)
+    header = read_header(edit reader) catch _ { continue }
+    if required.all(name => header.cells.has(name)) { return separator }
   }
 
-  Sheet { columns: reader.names, rows }
+  likeliest
+}
+
+fn read_header(edit reader: csv.Reader) -> Row {
+  row = next_row(edit reader) else return Row { line: 1, cells: [] }
+  Row { line: row.line, cells: row.cells.map(name => unicode.name_key(name)) }
+}
+
+// Skips blank rows, however many cells they have.
+fn next_row(edit reader: csv.Reader) -> Row? {
+  loop {
+    has_row = reader.next() catch e { fail Mistake { line: e.line, message: "{e.kind.message()}" } }
+    if not has_row { return none }
+    if not reader.row.all(cell => cell.is_blank()) {
+      return Row { line: reader.line, cells: reader.row }
+    }
+  }
 }
 
 // `column` has to be one that `parse` was told to require.

@@ -73,12 +73,12 @@ test "a table reads back as saved, whatever its headings and blank rows are" (
       text.add(saved(List.filled(blank.cells, if blank.is_spaced { " " } else { "" }), separator))
     }
 
-    town = if at == 0 { "town" } else { "Ely" }
-    rows.push(Row { line: text.count("\n") + 1, cells: [town, row.note.text] })
-    text.add(saved([town, row.note.text], separator))
+    (town, product) = if at == 0 { ("town", "product") } else { ("Ely", "Beds") }
+    rows.push(Row { line: text.count("\n") + 1, cells: [town, product, row.note.text] })
+    text.add(saved([town, product, row.note.text], separator))
   }
 
-  sheet = parse(text, ["town"])
-  expect sheet.columns == ["town", header.note.text.trim()]
+  sheet = parse(text, ["town", "product"])
+  expect sheet.columns == ["town", "product", header.note.text.trim().lower_ascii()]
   expect sheet.rows == rows[1..]
 }
