@@ -92,3 +92,11 @@ test "each cell is read as written, under its own column" (rows: List<[Entry; 3]
     }
   }
 }
+
+test "a second table's header isn't taken for a town and a product" {
+  north = "town,product,price\nEly,Sofas,£5\n"
+  expect parse_client_data("{north}{north}") fails Mistake {
+    line: 3,
+    message: "this row is another header. Keep only the first",
+  }
+}
