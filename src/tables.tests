@@ -100,3 +100,27 @@ test "a second table's header isn't taken for a town and a product" {
     message: "this row is another header. Keep only the first",
   }
 }
+
+// Another export of the client's data.
+table Export | header: Str                  | row: Str {
+  same       | "town,product,price"         | "Diss,Beds,£9"
+  marked     | "\u{feff}town,product,price" | "Diss,Beds,£9"
+  capitals   | " Town ,PRODUCT,Price"       | "Diss,Beds,£9"
+  renamed    | "town,product,cost"          | "Diss,Beds,£9"
+  swapped    | "product,town,price"         | "Beds,Diss,£9"
+  rotated    | "price,town,product"         | "£9,Diss,Beds"
+  both       | "cost,town,product"          | "£9,Diss,Beds"
+  wider      | "town,product,price,size"    | "Diss,Beds,£9,L"
+}
+
+test "joined tables are refused where the second one starts" {
+  (first, second, between) = (each(Export.all), each(Export.all), each("", "\n"))
+  above = "{first.header}\n{first.row}\n{between}"
+  expect parse_client_data("{above}{second.header}\n{second.row}") fails mistake
+    and mistake.line == above.count("\n") + 1
+}
+
+test "a row isn't a header just because it uses a header's words" {
+  row = each("Town,Beds,£5,x", "Ely,Product,price,x", "Ely,Beds,Town,Product")
+  expect parse_client_data("town,product,price,note\n{row}").listings.size == 1
+}
