@@ -52,6 +52,8 @@ The owner has settled the first five.
   mistake, since it would hide what looks like the next line.
 - An ad can't contain a brace, so a platform's own `{keyword}` insertion can't be written.
 - Blank rows are skipped. Two rows with the same town and product each get their own ads.
+- A second header among the data's rows, as when two files are joined, is a mistake. That's a row
+  with the cells "town" and "product", whose own town or product is a column's name.
 - The upload table is ordered by ad, then data row, then placement. It has CR LF line endings and no
   byte-order mark. It's meant for a program, so a cell that starts with = isn't escaped.
 - A run that's cut short may leave no upload.csv, but never one beside another run's proof.txt.

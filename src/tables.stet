@@ -9,8 +9,10 @@ import ./template { Cells, ClientValue }
 pub data Listing { line: Int, town: ClientValue, product: ClientValue, cells: Cells }
 pub data ClientData { columns: List<Text>, listings: List<Listing> }
 
+const labels: [Str] = ["town", "product"]
+
 pub fn parse_client_data(text: Str) -> ClientData {
-  parsed = sheet.parse(text, ["town", "product"])
+  parsed = sheet.parse(text, labels)
   ClientData {
     columns: parsed.columns.filter(column => not column.is_empty()),
     listings: parsed.rows.map(row => read_listing(parsed, row)),
@@ -18,12 +20,25 @@ pub fn parse_client_data(text: Str) -> ClientData {
 }
 
 fn read_listing(parsed: Sheet, row: Row) -> Listing {
+  // Skipping it wouldn't do, since the rows below may have their columns in another order.
+  if is_header(parsed, row) {
+    fail Mistake { line: row.line, message: "this row is another header. Keep only the first" }
+  }
+
   var cells: Cells = Map()
   for at, column in parsed.columns { cells[column] = template.read_cell(row.cells[at]) }
 
   town = read_label(parsed, row, "town")
   Listing { line: row.line, town, product: read_label(parsed, row, "product"), cells }
 }
+
+// Joining two files leaves the second one's header among the rows, perhaps with a byte-order mark.
+fn is_header(parsed: Sheet, row: Row) -> Bool {
+  labels.any(label => parsed.columns.has(as_column(parsed.cell(row, label))))
+    and labels.all(label => row.cells.any(cell => as_column(cell) == label))
+}
+
+fn as_column(cell: Str) -> Text { unicode.name_key(cell.trim_prefix("\u{feff}")) }
 
 pub fn parse_placements(text: Str) -> List<Placement> {
   parsed = sheet.parse(text, ["placement", "headline", "description", "small print", "wide"])
