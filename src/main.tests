@@ -253,3 +253,11 @@ test "only the client's data is searched for spreadsheet errors" with scenarios 
     expect exported() == ["#N/A|#NUM!", "#N/A|#NUM!"]
   })
 }
+
+// One very long phrase stands in for a deck's many, so that the difference is beyond doubt.
+test "a phrase with no slot isn't read again for every row" with scenarios {
+  with_inputs(() => {
+    expect run_offers(["送料無料".repeat(50_000)], List.filled(10_000, "Sale"))
+      == CommandResult { stdout: "10,000 ads exported, 0 with fallbacks. 0 ads withheld.\n" }
+  })
+}
