@@ -83,6 +83,9 @@ fn calls_for(alternative: Alternative, key: [Char], notice: Notice, cells: Cells
 }
 
 fn is_triggered(trigger: Template, key: [Char], cells: Cells) -> Bool {
+  // This runs for each phrase, wording and row, so it mustn't redo what no row can change.
+  claim if trigger.pieces is [:words(_)] { comparison_key never called }
+
   // A row that has no price, say, can't be quoting it.
   filled = trigger.fill(cells) catch _ { return false }
   mentions(key, comparison_key(filled).char_list())
