@@ -90,7 +90,8 @@ Product, Headline 1 and so on, Description 1 and so on, and Small print.
 | 2 | There's a mistake in an input or the command line. Nothing was written. |
 | 3 | The output couldn't be written. |
 
-Two million ads take about 10 seconds and 1.2 GB of memory.
+Two million ads of a few lines take about 10 seconds and 1.2 GB of memory. Every wording is searched
+for every phrase, so with 50 wordings and 30 phrases, 200,000 ads take about 15 seconds.
 
 ## How sure it is
 **Proved,** from the inputs as they were read to the bytes of the two outputs:

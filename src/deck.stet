@@ -5,7 +5,7 @@ import unicode
 import ./mistake { Mistake }
 import ./placement { FieldKind, Placement }
 import ./template { Template, Value }
-import ./wording { Alternative, Notice }
+import ./wording { Alternative, Notice, Trigger }
 
 pub data Field { kind: FieldKind, alternatives: List<Alternative> }
 pub data AdCopy { name: Value, placements: List<Placement>, fields: List<Field> }
@@ -79,12 +79,12 @@ fn Record.name(self) -> Value {
 
 fn read_notice(record: Record, columns: [Text]) -> Notice {
   name = unicode.name_key(record.name())
-  var text: Template? = none, triggers = List<Template>()
+  var text: Template? = none, triggers = List<Trigger>()
   for entry in record.entries {
     match entry.tag {
       "text" if text is none => text = read_untagged(entry, columns)
       "text" => fail entry.mistake("this small print already has a \"text:\" line")
-      "when" => triggers.push(read_untagged(entry, columns))
+      "when" => triggers.push(Trigger(read_untagged(entry, columns)))
       else => fail entry.mistake("small print can't have a line tagged \"{entry.tag}:\"")
     }
   }

@@ -30,7 +30,7 @@ test "a deck has ads and small print, in any order" {
     Notice {
       name: "sale",
       template: plain("Ends Monday."),
-      triggers: [plain("half price"), plain("50% off")],
+      triggers: [Trigger(plain("half price")), Trigger(plain("50% off"))],
     },
     Notice { name: "stock", template: plain("While stocks last.") },
   ]
@@ -126,8 +126,8 @@ test "a wording is read exactly as it was typed, wherever it stands" (keys: List
   expect alternatives.map(alternative => alternative.tags.join("")) == ["", "terms", "terms"]
 
   cells: template.Cells = Map.of_pairs([("town", :value("Ely"))])
-  templates =
-    alternatives.map(alternative => alternative.template) + [notice.template, notice.triggers[0]]
+  templates = alternatives.map(alternative => alternative.template)
+    + [notice.template, notice.triggers[0].template]
   for read in templates {
     expect read.fill(cells) == "<{keys.map(key => key.meant).join("")}>"
   }

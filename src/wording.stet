@@ -4,7 +4,22 @@ import ./phrase { is_found, mentions, stands_at }
 import ./template { Cells, Finished, Template, Unfilled }
 
 // One piece of small print. Any wording that contains one of the `triggers` calls for it.
-pub data Notice { name: Text, template: Template, triggers: List<Template> = [] }
+pub data Notice { name: Text, template: Template, triggers: List<Trigger> = [] }
+
+// A "when:" phrase. One with no slot reads the same in every row, so its key is worked out once.
+pub type Trigger { pub readonly template: Template, fixed_key: List<Char>? }
+  claim if @template.pieces is [:words(words)] {
+    comparison_key(words) returns _ and @fixed_key == comparison_key(words).char_list()
+  } else {
+    @fixed_key is none
+  }
+
+pub fn Trigger.new(template: Template) -> Trigger {
+  claim result.template == template
+
+  [:words(words)] = template.pieces else return Trigger { template, fixed_key: none }
+  Trigger { template, fixed_key: comparison_key(words).char_list() }
+}
 
 // `tags` are the names of the notices that the writer put after this line.
 pub data Alternative { template: Template, tags: List<Text> = [] }
@@ -68,11 +83,13 @@ fn digit_style(c: Char) -> DigitStyle? {
 spec fn needs(alternative: Alternative, key: [Char], notice: Notice, cells: Cells) -> Bool {
   opaque
   alternative.tags.has(notice.name)
-    or any trigger in notice.triggers { is_quoted(trigger, key, cells) }
+    or any trigger in notice.triggers { is_quoted(trigger.template, key, cells) }
 }
 
 spec fn is_quoted(trigger: Template, key: [Char], cells: Cells) -> Bool {
-  trigger.fill(cells) returns offer and is_found(key, comparison_key(offer).char_list())
+  any offer: Text {
+    trigger.fills_to(cells, offer) and is_found(key, comparison_key(offer).char_list())
+  }
 }
 
 fn calls_for(alternative: Alternative, key: [Char], notice: Notice, cells: Cells) -> Bool {
@@ -82,12 +99,16 @@ fn calls_for(alternative: Alternative, key: [Char], notice: Notice, cells: Cells
     or notice.triggers.any(trigger => is_triggered(trigger, key, cells))
 }
 
-fn is_triggered(trigger: Template, key: [Char], cells: Cells) -> Bool {
+fn is_triggered(trigger: Trigger, key: [Char], cells: Cells) -> Bool {
+  claim result == is_quoted(trigger.template, key, cells)
+
   // This runs for each phrase, wording and row, so it mustn't redo what no row can change.
-  claim if trigger.pieces is [:words(_)] { comparison_key never called }
+  claim if trigger.template.pieces is [:words(_)] { comparison_key never called }
+
+  if trigger.fixed_key is some(phrase) { return mentions(key, phrase) }
 
   // A row that has no price, say, can't be quoting it.
-  filled = trigger.fill(cells) catch _ { return false }
+  filled = trigger.template.fill(cells) catch _ { return false }
   mentions(key, comparison_key(filled).char_list())
 }
 
@@ -157,18 +178,18 @@ pub proof fn exact_offer_has_small_print(
   notices: [Notice],
   cells: Cells,
   notice: Notice,
-  trigger: Template,
+  trigger: Trigger,
   at: Int,
 ) {
   require wording.is_drafted_from(alternative, notices, cells)
   require notices.has(notice), notice.triggers.has(trigger)
-  claim if trigger.fill(cells) returns offer
+  claim if trigger.template.fill(cells) returns offer
       and comparison_key(offer) returns key
       and stands_at(wording.key, key, at) {
     wording.carries(notice, cells)
   }
 
-  if trigger.fill(cells) returns offer
+  if trigger.template.fill(cells) returns offer
       and comparison_key(offer) returns key
       and stands_at(wording.key, key, at) {
     phrase.exact_phrase_is_found(wording.key, key, at)

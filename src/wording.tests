@@ -7,12 +7,12 @@ fn drafted(source: Str, tags: List<Text> = []) -> Draft {
     Notice {
       name: "local",
       template: parsed(`{town} store only.`),
-      triggers: [parsed(`only in {town}`), parsed(`{ends}`)],
+      triggers: [Trigger(parsed(`only in {town}`)), Trigger(parsed(`{ends}`))],
     },
     Notice {
       name: "finance",
       template: parsed("Subject to status."),
-      triggers: [parsed("0% APR"), parsed("loan"), parsed("分割")],
+      triggers: [Trigger(parsed("0% APR")), Trigger(parsed("loan")), Trigger(parsed("分割"))],
     },
     Notice { name: "sale", template: parsed(`Ends {ends}.`) },
   ]
@@ -160,7 +160,7 @@ fn typed(signs: [Sign]) -> Text { signs.map(sign => sign.typed).join("") }
 fn Sign.is_in_gap(self) -> Bool { @kind is :space | :hyphen }
 
 fn gets_small_print(text: Str, phrase: Str) -> Bool {
-  notice = Notice { name: "terms", template: parsed("Terms."), triggers: [parsed(phrase)] }
+  notice = Notice { name: "terms", template: parsed("Terms."), triggers: [Trigger(parsed(phrase))] }
   :ready(wording) = draft(Alternative { template: parsed(text) }, [notice], Map())
     else panic("the draft isn't ready")
 
