@@ -2,9 +2,24 @@
 
 ## Open questions
 - Should case follow a language's own rules? Today it follows Unicode's default ones, so
-  `when: indirim` doesn't find the Turkish "İNDİRİM", and `when: δωρεάν` doesn't find "ΔΩΡΕΑΝ", whose
-  capitals drop the accent. Each needs its own `when:`, and such pairs are two headlines. Matching
-  them would make some different words the same.
+  `when: indirim` doesn't find the Turkish "İndirim", even at the start of a sentence. Nor does
+  `when: kış` find "KIŞ", or `when: δωρεάν` find "ΔΩΡΕΑΝ". Those offers go out without their small
+  print unless each has its own `when:`, and such pairs are two headlines. Matching them would make
+  some different words the same, so that `kış` found "kişi".
+- Should a `when:` that finds nothing in a whole run be reported? Today it isn't, so
+  `when: "half price"`, `when: half price, 50% off` and `when: free # legal` all let their offers
+  out without small print. So do near misses: `cashback` doesn't find "cash back", and `-20%`
+  doesn't find "−20%" with a true minus sign. A warning would also name phrases that a deck keeps
+  just in case.
+- What if a phrase's own slot has no value? Today `when: {discount} off` finds nothing in a row whose
+  discount is blank or #N/A, so a typed "20% off" goes out there without small print. The
+  alternative is to withhold all of that row's ads.
+- Should a decimal point be part of a number? Today `when: 0% APR` finds "5.0% APR", which then gets
+  the 0% offer's small print.
+- Should other spreadsheet errors have no value? Today the German `#NV`, LibreOffice's `Err:502` and
+  `#####` aren't in README.md's list, so they're exported as written.
+- Will anyone open upload.csv in a spreadsheet? Today nothing is escaped, so there a headline such as
+  "-20% off", or a client's cell that starts with =, may be run as a formula.
 - Is an emoji wide if it's normally drawn as text, such as ❤ or ™? Today it counts as 1, and so do
   the selector that turns it into a picture, and each of a flag's two letters.
 

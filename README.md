@@ -69,9 +69,11 @@ order they're written. If nothing fits one, that ad is withheld.
 - Digits that look different are separate numbers, as if a space stood between them. So `0% APR` is
   found in "①0% APR", and `2980万円` in "70㎡2980万円".
 - The phrase has to lie within one field.
+- The phrase is all the rest of its line, including any quotes, commas or #.
+- A phrase with a slot finds nothing in a row where that slot has no value.
 
 **Other spellings need their own `when:`.** `half price` doesn't find "1/2 price", and nothing warns
-you of that. So do capitals that follow one language's own rules: `indirim` doesn't find "İNDİRİM".
+you of that. So do capitals that follow one language's own rules: `indirim` doesn't find "İndirim".
 
 ## What it writes
 **upload.csv** has a row for each ad, with every cell in quotes. Its columns are Ad, Placement, Town,
@@ -89,6 +91,7 @@ Product, Headline 1 and so on, Description 1 and so on, and Small print.
 | 1 | Some ads were withheld. Both files were written. |
 | 2 | There's a mistake in an input or the command line. Nothing was written. |
 | 3 | The output couldn't be written. |
+| 101 | The summary couldn't be printed, though both files were written. Or the program crashed. |
 
 Two million ads of a few lines take about 10 seconds and 1.2 GB of memory. Every wording is searched
 for every phrase, so with 50 wordings and 30 phrases, 200,000 ads take about 15 seconds.
