@@ -188,6 +188,22 @@ test "an offer keeps its small print after a bullet, a footnote or a unit" with 
   })
 }
 
+test "an offer keeps its small print whatever its case or accents" with scenarios {
+  with_inputs(() => {
+    expect_small_print(
+      ["indirim", "kış", "δωρεάν", "réduction", "cafe offert"],
+      ["İndirim", "İNDİRİM", "KIŞ", "ΔΩΡΕΑΝ", "REDUCTION", "Café offert", "Cafe\u{301} offert"],
+    )
+  })
+}
+
+test "only accents are set aside in finding a phrase" with scenarios {
+  with_inputs(() => {
+    expect run_offers(["ハ", "하", "कम", "free"], ["パ", "한", "काम", "Golf réels"])
+      == CommandResult { stdout: "4 ads exported, 0 with fallbacks. 0 ads withheld.\n" }
+  })
+}
+
 test "other words and numbers aren't taken for an offer" with scenarios {
   with_inputs(() => {
     expect run_offers(
@@ -203,6 +219,15 @@ test "a hyphen or a missing space makes a different headline" with scenarios {
     expect run_campaign("ad: a\nheadline: {headlines}\nor: Visit us", "town,product\nEly,Sofas")
       == CommandResult { stdout: "1 ad exported, 1 with fallbacks. 0 ads withheld.\n" }
     expect exported() == ["Half price|Half-price|Halfprice|Visit us|"]
+  })
+}
+
+test "an accent, a dot or a minus sign makes a different headline" with scenarios {
+  with_inputs(() => {
+    headlines = ["Réduction", "REDUCTION", "kış", "kiş", "−20%", "-20%"].join("\nheadline: ")
+    expect run_campaign("ad: a\nheadline: {headlines}", "town,product\nEly,Sofas")
+      == CommandResult { stdout: "1 ad exported, 0 with fallbacks. 0 ads withheld.\n" }
+    expect exported() == ["Réduction|REDUCTION|kış|kiş|−20%|-20%|"]
   })
 }
 
