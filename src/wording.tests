@@ -131,6 +131,89 @@ test "accents and punctuation tell texts apart" {
   expect comparison_key(each("cafe sale", "café sale!")) != comparison_key("café sale")
 }
 
+fn is_accent_code(c: Char) -> Bool { 0x300 <= Int(c) <= 0x36f }
+
+// README.md's rule for accents, straight from Unicode's tables.
+fn stripped(text: Str) -> Text {
+  unicode.nfkd(text).chars
+    .filter(c => not is_accent_code(c))
+    .map(c => "{c}")
+    .join("")
+    .replace("ı", "i")
+}
+
+test "every letter finds itself, in each case, with or without its accents" {
+  set_time_limit(120s)
+  for code in 0..0x20000 {  // No later letter has a case or an accent.
+    c = Char.of(u32(code)) else continue
+    if not unicode.is_letter(c) { continue }
+    text = "<{c}>"
+    for cased in [text, unicode.upper(text), unicode.lower(text)] {
+      for variant in [cased, unicode.nfd(cased), stripped(cased)] {
+        if variant == text { continue }
+        expect (code, variant, gets_small_print(variant, text)) == (code, variant, true)
+        expect (code, variant, gets_small_print(text, variant)) == (code, variant, true)
+      }
+    }
+  }
+}
+
+test "a mark that's typed separately is set aside just if it's an accent" {
+  for code in 0..0x20000 {
+    c = Char.of(u32(code)) else continue
+    if unicode.category(c) is not :nonspacing_mark | :spacing_mark | :enclosing_mark { continue }
+    if unicode.is_default_ignorable(c) { continue }
+    expect (code, gets_small_print("fre{c}e", "free")) == (code, is_accent_code(c))
+    expect (code, gets_small_print("free", "fre{c}e")) == (code, is_accent_code(c))
+  }
+}
+
+test "nothing but a letter is taken apart, and only to leave out its accents" {
+  (text, phrase) = each(("≠", "="), ("half´price", "half price"), ("パé", "ハ"), ("한é", "하"))
+  expect not gets_small_print(text, phrase)
+}
+
+test "a phrase that's nothing but an accent doesn't find every wording" {
+  expect not gets_small_print("Sofas", each("\u{301}", "\u{301} \u{301}", "´"))
+}
+
+// Each of these could change its neighbors, or be changed by them, if accents were simply dropped.
+const awkward: [Str] = [
+  "q",
+  "é",
+  "ı",
+  "İ",
+  "ᾴ",
+  "α",
+  "Ι",
+  "1",
+  "①",
+  "-",
+  "´",
+  "=",
+  "ᄒ",
+  "ᅡ",
+  "\u{301}",
+  "\u{338}",
+  "\u{345}",
+]
+
+test "setting accents aside never loses a phrase that's found with them" {
+  set_time_limit(120s)
+  for a in awkward {
+    for b in awkward {
+      for c in awkward {
+        text = "{a}{b}{c}"
+        for phrase in ["{a}", "{c}", "{a}{b}", "{b}{c}", "{a} {b}", unicode.upper(text)] {
+          if mentions(comparison_key(text).char_list(), comparison_key(phrase).char_list()) {
+            expect (text, phrase, gets_small_print(text, phrase)) == (text, phrase, true)
+          }
+        }
+      }
+    }
+  }
+}
+
 // The rest of this file compares the search for a phrase with a plain model. The model knows each
 // character from this table, and calls none of the program's code.
 type Kind = letter | digit | space | hyphen | other
@@ -138,7 +221,11 @@ type Kind = letter | digit | space | hyphen | other
 table Sign    | typed: Str | read: Str | kind: Kind {
   a           | "a"        | "a"       | :letter
   capital_a   | "A"        | "a"       | :letter
-  accented    | "é"        | "é"       | :letter
+  accented    | "é"        | "e"       | :letter
+  capital_e   | "E"        | "e"       | :letter
+  two_part    | "e\u{300}" | "e"       | :letter
+  dotless     | "ı"        | "i"       | :letter
+  dotted      | "İ"        | "i"       | :letter
   kanji       | "分"       | "分"      | :letter
   vowel_sign  | "\u{93e}"  | "\u{93e}" | :letter
   one         | "1"        | "1"       | :digit
