@@ -1,11 +1,6 @@
 # Notes
 
 ## Open questions
-- Should case follow a language's own rules? Today it follows Unicode's default ones, so
-  `when: indirim` doesn't find the Turkish "İndirim", even at the start of a sentence. Nor does
-  `when: kış` find "KIŞ", or `when: δωρεάν` find "ΔΩΡΕΑΝ". Those offers go out without their small
-  print unless each has its own `when:`, and such pairs are two headlines. Matching them would make
-  some different words the same, so that `kış` found "kişi".
 - Should a `when:` that finds nothing in a whole run be reported? Today it isn't, so
   `when: "half price"`, `when: half price, 50% off` and `when: free # legal` all let their offers
   out without small print. So do near misses: `cashback` doesn't find "cash back", and `-20%`
@@ -25,10 +20,12 @@
 
 ## Rules that must always hold
 1. Each field uses my earliest wording that fits, and an ad is withheld only if a field has none.
-2. My words are exported exactly as I typed them, and never cut. Only their slots are filled.
+2. My words are exported exactly as I typed them, accents and all, and never cut. Only their slots
+   are filled.
 3. Nothing is longer than its placement allows, counting wide characters as that placement does.
-4. An offer never appears without its small print, however it's spaced or hyphenated, within
-   README.md's rules for finding a phrase.
+4. An offer never appears without its small print, whatever its case or accents and however it's
+   spaced or hyphenated, within README.md's rules for finding a phrase. Setting accents aside never
+   loses an offer that would be found with them.
 5. No exported ad has an unfilled slot. No slot of it, or of its small print, is filled with a
    spreadsheet error.
 6. No exported ad has the same headline twice.
@@ -47,14 +44,17 @@ The owner has settled the first five.
 - Length counts code points, so a separate accent and each part of a joined emoji count too.
 - Headlines are the same if they differ only in case, invisible characters or a character's form,
   such as its width. A run of spaces counts as one space. The rules for finding a `when:` phrase
-  don't apply, so "Half price", "Half-price" and "Halfprice" are three headlines. Descriptions may
-  repeat.
+  don't apply, so "Half price", "Half-price" and "Halfprice" are three headlines, and "Réduction"
+  and "REDUCTION" are two. Descriptions may repeat.
 - ß is the same as ss, in a headline or a `when:` phrase, since the capitals of both are SS.
 - Two digits are one number if both are ordinary, of any width, or both raised, lowered or circled.
   Any others, and those in signs such as ⑩, ½ and ㎡, are read with a space between, in a headline
   or a `when:` phrase. So "10²" and "102" are two headlines.
-- Around a gap in a `when:` phrase or a wording, letters and digits are those of any script, and an
-  accent or a vowel sign counts as a letter. Only 0 to 9 keep a phrase from starting mid-number.
+- An accent that's typed separately is set aside wherever it stands, even on a digit. A sign that
+  isn't a letter, such as ≠ or ´, stays whole. A phrase that's nothing but accents keeps them.
+- The accent under the Greek ᾳ is a letter in capitals, so `ᾠδή` finds both "ΩΔΗ" and "ΩΙΔΗ".
+- Around a gap in a `when:` phrase or a wording, letters and digits are those of any script, and a
+  mark such as a vowel sign counts as a letter. Only 0 to 9 keep a phrase from starting mid-number.
 - If a `when:` phrase starts or ends with several hyphens, only the outermost has to be there.
 - Small print has no fallbacks, and doesn't call for other small print. An ad has each piece once, in
   the order that its fields need them, with a space between that counts toward the limit.

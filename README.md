@@ -58,6 +58,10 @@ order they're written. If nothing fits one, that ad is withheld.
 ### How a `when:` phrase is found
 - Case, invisible characters and a character's form, such as its width, make no difference. The
   hyphen - and the dashes U+2010 to U+2015 all count as the same hyphen, and ‘ and ’ count as '.
+- Accents make no difference, and the dotless ı counts as i, so `indirim` finds "İNDİRİM" and
+  `réduction` finds "REDUCTION". The price is that `kış` also finds "kişi". An accent is any of the
+  marks U+0300 to U+036F, typed separately or as part of a letter. Other marks count: `ハ` doesn't
+  find "パ", nor `하` "한", nor `कम` "काम".
 - A *gap* is a run of spaces and hyphens. A gap inside the phrase matches any gap in the wording, or
   none, so `cash back` finds "cash-back" and "cashback". Between two digits there has to be one:
   `1-2 days` doesn't find "12 days".
@@ -73,7 +77,7 @@ order they're written. If nothing fits one, that ad is withheld.
 - A phrase with a slot finds nothing in a row where that slot has no value.
 
 **Other spellings need their own `when:`.** `half price` doesn't find "1/2 price", and nothing warns
-you of that. So do capitals that follow one language's own rules: `indirim` doesn't find "İndirim".
+you of that.
 
 ## What it writes
 **upload.csv** has a row for each ad, with every cell in quotes. Its columns are Ad, Placement, Town,

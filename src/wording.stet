@@ -1,24 +1,25 @@
 // Drafts one of the writer's alternatives for one row of data, with the small print it calls for.
 import unicode
+import ./accents
 import ./phrase { is_found, mentions, stands_at }
 import ./template { Cells, Finished, Template, Unfilled }
 
 // One piece of small print. Any wording that contains one of the `triggers` calls for it.
 pub data Notice { name: Text, template: Template, triggers: List<Trigger> = [] }
 
-// A "when:" phrase. One with no slot reads the same in every row, so its key is worked out once.
-pub type Trigger { pub readonly template: Template, fixed_key: List<Char>? }
+// A "when:" phrase. One with no slot reads the same in every row, so it's evened out only once.
+pub type Trigger { pub readonly template: Template, fixed: Readings? }
   claim if @template.pieces is [:words(words)] {
-    comparison_key(words) returns _ and @fixed_key == comparison_key(words).char_list()
+    readings_of(words) returns _ and @fixed == readings_of(words)
   } else {
-    @fixed_key is none
+    @fixed is none
   }
 
 pub fn Trigger.new(template: Template) -> Trigger {
   claim result.template == template
 
-  [:words(words)] = template.pieces else return Trigger { template, fixed_key: none }
-  Trigger { template, fixed_key: comparison_key(words).char_list() }
+  [:words(words)] = template.pieces else return Trigger { template, fixed: none }
+  Trigger { template, fixed: readings_of(words) }
 }
 
 // `tags` are the names of the notices that the writer put after this line.
@@ -78,38 +79,83 @@ fn digit_style(c: Char) -> DigitStyle? {
   }
 }
 
-// The rule for calling for small print. `key` is that of the alternative's filled text, so an offer
-// that comes from the data counts too.
-spec fn needs(alternative: Alternative, key: [Char], notice: Notice, cells: Cells) -> Bool {
-  opaque
-  alternative.tags.has(notice.name)
-    or any trigger in notice.triggers { is_quoted(trigger.template, key, cells) }
+// The forms in which a wording or a phrase is searched, each of which is a comparison key.
+type Readings = List<List<Char>>
+
+fn readings_of(text: Str) -> Readings {
+  claim comparison_key(text) returns _ and result.has(comparison_key(text).char_list())
+
+  readings_with_key(text, comparison_key(text))
 }
 
-spec fn is_quoted(trigger: Template, key: [Char], cells: Cells) -> Bool {
+// The key itself is a reading, so that leaving out an accent can never lose an offer, as it would
+// by joining the digits on either side.
+fn readings_with_key(text: Str, key: Str) -> Readings {
+  claim result.has(key.char_list())
+
+  var readings: Readings = [key.char_list()]
+  if text.is_ascii() { return readings }
+  bare = accents.remove(text)
+  if bare != text { add_reading(edit readings, bare) }
+
+  // The accent under the Greek ᾳ is a letter in capitals, ΑΙ, so it's read both ways.
+  if text.chars.any(c => c is '\u{345}' | 'ᾀ'..='ῼ') {
+    add_reading(edit readings, accents.remove(unicode.upper(text)))
+  }
+
+  readings
+}
+
+// Nothing is left of a phrase that's all accents, and an empty one would be found everywhere.
+fn add_reading(edit readings: Readings, bare: Str) {
+  key = comparison_key(bare)
+  if not key.is_empty() { _ = readings.push_unique(key.char_list()) }
+}
+
+// The rule for calling for small print. `readings` are those of the alternative's filled text, so
+// an offer that comes from the data counts too.
+spec fn needs(alternative: Alternative, readings: Readings, notice: Notice, cells: Cells) -> Bool {
+  opaque
+  alternative.tags.has(notice.name)
+    or any trigger in notice.triggers { is_quoted(trigger.template, readings, cells) }
+}
+
+spec fn is_quoted(trigger: Template, readings: Readings, cells: Cells) -> Bool {
   any offer: Text {
-    trigger.fills_to(cells, offer) and is_found(key, comparison_key(offer).char_list())
+    trigger.fills_to(cells, offer) and is_found_in_any(readings, readings_of(offer))
   }
 }
 
-fn calls_for(alternative: Alternative, key: [Char], notice: Notice, cells: Cells) -> Bool {
-  claim result == needs(alternative, key, notice, cells)
-
-  alternative.tags.has(notice.name)
-    or notice.triggers.any(trigger => is_triggered(trigger, key, cells))
+spec fn is_found_in_any(texts: Readings, phrases: Readings) -> Bool {
+  any text in texts {
+    any phrase in phrases { is_found(text, phrase) }
+  }
 }
 
-fn is_triggered(trigger: Trigger, key: [Char], cells: Cells) -> Bool {
-  claim result == is_quoted(trigger.template, key, cells)
+fn calls_for(alternative: Alternative, readings: Readings, notice: Notice, cells: Cells) -> Bool {
+  claim result == needs(alternative, readings, notice, cells)
+
+  alternative.tags.has(notice.name)
+    or notice.triggers.any(trigger => is_triggered(trigger, readings, cells))
+}
+
+fn is_triggered(trigger: Trigger, readings: Readings, cells: Cells) -> Bool {
+  claim result == is_quoted(trigger.template, readings, cells)
 
   // This runs for each phrase, wording and row, so it mustn't redo what no row can change.
   claim if trigger.template.pieces is [:words(_)] { comparison_key never called }
 
-  if trigger.fixed_key is some(phrase) { return mentions(key, phrase) }
+  if trigger.fixed is some(phrases) { return any_mentions(readings, phrases) }
 
   // A row that has no price, say, can't be quoting it.
   filled = trigger.template.fill(cells) catch _ { return false }
-  mentions(key, comparison_key(filled).char_list())
+  any_mentions(readings, readings_of(filled))
+}
+
+fn any_mentions(texts: Readings, phrases: Readings) -> Bool {
+  claim result == is_found_in_any(texts, phrases)
+
+  texts.any(text => phrases.any(phrase => mentions(text, phrase)))
 }
 
 // The wording is the alternative's whole text, with just the small print that it calls for.
@@ -122,11 +168,11 @@ pub spec fn Wording.is_drafted_from(
   opaque
   alternative.template.fills_to(cells, @text)
     and every notice in notices {
-      if needs(alternative, @key.char_list(), notice, cells) { @carries(notice, cells) }
+      if needs(alternative, readings_of(@text), notice, cells) { @carries(notice, cells) }
     }
     and every text in @small_print {
       any notice in notices {
-        needs(alternative, @key.char_list(), notice, cells)
+        needs(alternative, readings_of(@text), notice, cells)
           and notice.template.fills_to(cells, text)
       }
     }
@@ -145,7 +191,7 @@ pub spec fn Draft.is_of(self, alternative: Alternative, notices: [Notice], cells
     :unfilled_notice(name, unfilled) => alternative.template.fill(cells) returns text
       and any notice in notices {
         notice.name == name
-          and needs(alternative, comparison_key(text).char_list(), notice, cells)
+          and needs(alternative, readings_of(text), notice, cells)
           and notice.template.lacks(unfilled, cells)
       }
   }
@@ -157,10 +203,10 @@ pub fn draft(alternative: Alternative, notices: [Notice], cells: Cells) -> Draft
 
   text = alternative.template.fill(cells) catch unfilled { return :unfilled(unfilled) }
   key = comparison_key(text)
-  chars = key.char_list()
+  readings = readings_with_key(text, key)
   var small_print = List<Finished>()
   for notice in notices {
-    if not calls_for(alternative, chars, notice, cells) { continue }
+    if not calls_for(alternative, readings, notice, cells) { continue }
     filled = notice.template.fill(cells) catch unfilled {
       return :unfilled_notice(notice.name, unfilled)
     }
@@ -184,14 +230,19 @@ pub proof fn exact_offer_has_small_print(
   require wording.is_drafted_from(alternative, notices, cells)
   require notices.has(notice), notice.triggers.has(trigger)
   claim if trigger.template.fill(cells) returns offer
-      and comparison_key(offer) returns key
-      and stands_at(wording.key, key, at) {
+      and readings_of(offer) returns _
+      and readings_of(wording.text) returns _
+      and stands_at(wording.key, comparison_key(offer), at) {
     wording.carries(notice, cells)
   }
 
   if trigger.template.fill(cells) returns offer
-      and comparison_key(offer) returns key
-      and stands_at(wording.key, key, at) {
-    phrase.exact_phrase_is_found(wording.key, key, at)
+      and readings_of(offer) returns phrases
+      and readings_of(wording.text) returns texts
+      and stands_at(wording.key, comparison_key(offer), at) {
+    phrase.exact_phrase_is_found(wording.key, comparison_key(offer), at)
+    prove is_found_in_any(texts, phrases)
+    prove is_quoted(trigger.template, texts, cells)
+    prove needs(alternative, texts, notice, cells)
   }
 }

@@ -87,7 +87,7 @@ test "every character has the same key in each case and form" {
       unicode.nfd(text),
       unicode.nfkd(text),
     ] {
-      // Unicode pairs I with i, and leaves the Turkish ı by itself. See NOTES.md.
+      // Unicode pairs I with i, and leaves the Turkish ı by itself, as headlines do.
       if variant == text or c == 'ı' { continue }
       expect (code, comparison_key(variant)) == (code, comparison_key(text))
     }

@@ -1,0 +1,30 @@
+// Takes the accents off a text, for finding a "when:" phrase.
+import unicode
+
+// Also reads the dotless ı as i. A sign that isn't a letter, such as ≠ or ´, stays whole.
+pub fn remove(text: Str) -> Text {
+  var bare = ""
+  for c in text.chars {
+    if is_accent(c) { continue }
+    if not (may_be_accented(c) and unicode.is_letter(c)) {
+      bare.push_char(c)
+      continue
+    }
+
+    for piece in unicode.nfkd("{c}").chars {
+      if not is_accent(piece) {
+        bare.push_char(if piece == 'ı' { 'i' } else { piece })
+      }
+    }
+  }
+
+  bare
+}
+
+fn is_accent(c: Char) -> Bool { c is '\u{300}'..='\u{36f}' }
+
+// Taking a letter apart is slow, and no letter outside these ranges has an accent or is an ı.
+fn may_be_accented(c: Char) -> Bool {
+  c is '\u{c0}'..='\u{4ff}' | '\u{1e00}'..='\u{1fff}' | '\u{212b}' | '\u{105c9}' | '\u{105e4}'
+    | '\u{1d6a4}'
+}
