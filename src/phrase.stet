@@ -76,9 +76,44 @@ pub spec fn stands_at(text: Str, phrase: Str, at: Int) -> Bool {
     and not (at > 0 and phrase.size > 0 and text[at - 1] is '0'..='9' and phrase[0] is '0'..='9')
 }
 
-// Both texts have to be comparison keys. A phrase counts even inside a longer word, since words
-// inflect and compound, and some languages have no spaces. But "10% APR" doesn't mention "0% APR".
-pub fn mentions(text: [Char], phrase: [Char]) -> Bool {
+// A comparison key, with a summary of its characters that settles most searches at a glance.
+pub type Searchable { pub readonly chars: List<Char>, summary: u64 }
+  claim @summary == summary_of(@chars)
+
+spec fn summary_of(chars: [Char]) -> u64 {
+  last = chars.last() else return 0
+  summary_of(chars[..chars.size - 1]) | bit(last)
+}
+
+pub fn Searchable.new(key: Str) -> Searchable {
+  claim result.chars == key.char_list()
+
+  chars = key.char_list()
+  var summary: u64 = 0
+  for at, c in chars {
+    invariant summary == summary_of(chars[..at])
+
+    summary |= bit(c)
+  }
+
+  Searchable { chars, summary }
+}
+
+// A gap needn't be in the wording, so it has no bit.
+fn bit(c: Char) -> u64 {
+  if is_in_gap(plain(c)) { 0 } else { u64(1) << (Int(plain(c)) % 64) }
+}
+
+// A phrase counts even inside a longer word, since words inflect and compound, and some languages
+// have no spaces. But "10% APR" doesn't mention "0% APR".
+pub fn Searchable.mentions(self, phrase: Searchable) -> Bool {
+  claim result == is_found(@chars, phrase.chars)
+
+  proof found_phrase_is_in_summary(@chars, phrase.chars)
+  (phrase.summary & ~@summary) == 0 and search(@chars, phrase.chars)
+}
+
+fn search(text: [Char], phrase: [Char]) -> Bool {
   claim result == is_found(text, phrase)
 
   first = plain(phrase.first() else return true)

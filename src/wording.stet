@@ -1,7 +1,7 @@
 // Drafts one of the writer's alternatives for one row of data, with the small print it calls for.
 import unicode
 import ./accents
-import ./phrase { is_found, mentions, stands_at }
+import ./phrase { Searchable, is_found, stands_at }
 import ./template { Cells, Finished, Template, Unfilled }
 
 // One piece of small print. Any wording that contains one of the `triggers` calls for it.
@@ -79,21 +79,17 @@ fn digit_style(c: Char) -> DigitStyle? {
   }
 }
 
-// The forms in which a wording or a phrase is searched, each of which is a comparison key.
-type Readings = List<List<Char>>
+// The forms in which a wording or a phrase is searched.
+type Readings = List<Searchable>
 
-fn readings_of(text: Str) -> Readings {
-  claim comparison_key(text) returns _ and result.has(comparison_key(text).char_list())
-
-  readings_with_key(text, comparison_key(text))
-}
+fn readings_of(text: Str) -> Readings { readings_with_key(text, comparison_key(text)) }
 
 // The key itself is a reading, so that leaving out an accent can never lose an offer, as it would
 // by joining the digits on either side.
 fn readings_with_key(text: Str, key: Str) -> Readings {
-  claim result.has(key.char_list())
+  claim any reading in result { reading.chars == key.char_list() }
 
-  var readings: Readings = [key.char_list()]
+  var readings: Readings = [Searchable(key)]
   if text.is_ascii() { return readings }
   bare = accents.remove(text)
   if bare != text { add_reading(edit readings, bare) }
@@ -109,7 +105,7 @@ fn readings_with_key(text: Str, key: Str) -> Readings {
 // Nothing is left of a phrase that's all accents, and an empty one would be found everywhere.
 fn add_reading(edit readings: Readings, bare: Str) {
   key = comparison_key(bare)
-  if not key.is_empty() { _ = readings.push_unique(key.char_list()) }
+  if not key.is_empty() { _ = readings.push_unique(Searchable(key)) }
 }
 
 // The rule for calling for small print. `readings` are those of the alternative's filled text, so
@@ -128,7 +124,7 @@ spec fn is_quoted(trigger: Template, readings: Readings, cells: Cells) -> Bool {
 
 spec fn is_found_in_any(texts: Readings, phrases: Readings) -> Bool {
   any text in texts {
-    any phrase in phrases { is_found(text, phrase) }
+    any phrase in phrases { is_found(text.chars, phrase.chars) }
   }
 }
 
@@ -155,7 +151,7 @@ fn is_triggered(trigger: Trigger, readings: Readings, cells: Cells) -> Bool {
 fn any_mentions(texts: Readings, phrases: Readings) -> Bool {
   claim result == is_found_in_any(texts, phrases)
 
-  texts.any(text => phrases.any(phrase => mentions(text, phrase)))
+  texts.any(text => phrases.any(phrase => text.mentions(phrase)))
 }
 
 // The wording is the alternative's whole text, with just the small print that it calls for.
@@ -168,11 +164,13 @@ pub spec fn Wording.is_drafted_from(
   opaque
   alternative.template.fills_to(cells, @text)
     and every notice in notices {
-      if needs(alternative, readings_of(@text), notice, cells) { @carries(notice, cells) }
+      if needs(alternative, readings_with_key(@text, @key), notice, cells) {
+        @carries(notice, cells)
+      }
     }
     and every text in @small_print {
       any notice in notices {
-        needs(alternative, readings_of(@text), notice, cells)
+        needs(alternative, readings_with_key(@text, @key), notice, cells)
           and notice.template.fills_to(cells, text)
       }
     }
@@ -191,7 +189,7 @@ pub spec fn Draft.is_of(self, alternative: Alternative, notices: [Notice], cells
     :unfilled_notice(name, unfilled) => alternative.template.fill(cells) returns text
       and any notice in notices {
         notice.name == name
-          and needs(alternative, readings_of(text), notice, cells)
+          and needs(alternative, readings_with_key(text, comparison_key(text)), notice, cells)
           and notice.template.lacks(unfilled, cells)
       }
   }
@@ -231,14 +229,14 @@ pub proof fn exact_offer_has_small_print(
   require notices.has(notice), notice.triggers.has(trigger)
   claim if trigger.template.fill(cells) returns offer
       and readings_of(offer) returns _
-      and readings_of(wording.text) returns _
+      and readings_with_key(wording.text, wording.key) returns _
       and stands_at(wording.key, comparison_key(offer), at) {
     wording.carries(notice, cells)
   }
 
   if trigger.template.fill(cells) returns offer
       and readings_of(offer) returns phrases
-      and readings_of(wording.text) returns texts
+      and readings_with_key(wording.text, wording.key) returns texts
       and stands_at(wording.key, comparison_key(offer), at) {
     phrase.exact_phrase_is_found(wording.key, comparison_key(offer), at)
     prove is_found_in_any(texts, phrases)

@@ -205,7 +205,7 @@ test "setting accents aside never loses a phrase that's found with them" {
       for c in awkward {
         text = "{a}{b}{c}"
         for phrase in ["{a}", "{c}", "{a}{b}", "{b}{c}", "{a} {b}", unicode.upper(text)] {
-          if mentions(comparison_key(text).char_list(), comparison_key(phrase).char_list()) {
+          if Searchable(comparison_key(text)).mentions(Searchable(comparison_key(phrase))) {
             expect (text, phrase, gets_small_print(text, phrase)) == (text, phrase, true)
           }
         }

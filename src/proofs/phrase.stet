@@ -49,3 +49,52 @@ proof fn copy_lines_up(text: [Char], start: Int, phrase: [Char], from: Int, next
     }
   }
 }
+
+// A phrase that's found has no character that the text lacks, apart from its gaps.
+proof fn found_phrase_is_in_summary(text: [Char], phrase: [Char]) {
+  claim if is_found(text, phrase) { (summary_of(phrase) & ~summary_of(text)) == 0 }
+
+  if is_found(text, phrase) {
+    summary_has_each_bit(text)
+    prove every at in 0..text.size {
+      if lines_up(text, at, phrase, 0) { has_bits(summary_of(text), phrase, 0) }
+    } by {
+      lined_up_phrase_has_bits(summary_of(text), text, at, phrase, 0)
+    }
+
+    summary_has_no_other_bit(summary_of(text), phrase)
+  }
+}
+
+spec fn has_bits(summary: u64, chars: [Char], from: Int) -> Bool {
+  every i in 0..chars.size { i < from or (bit(chars[i]) & ~summary) == 0 }
+}
+
+proof fn summary_has_each_bit(chars: [Char]) {
+  claim has_bits(summary_of(chars), chars, 0)
+  decreases chars.size
+
+  if chars.size > 0 { summary_has_each_bit(chars[..chars.size - 1]) }
+}
+
+proof fn summary_has_no_other_bit(summary: u64, chars: [Char]) {
+  require has_bits(summary, chars, 0)
+  claim (summary_of(chars) & ~summary) == 0
+  decreases chars.size
+
+  if chars.size > 0 { summary_has_no_other_bit(summary, chars[..chars.size - 1]) }
+}
+
+proof fn lined_up_phrase_has_bits(summary: u64, text: [Char], at: Int, phrase: [Char], from: Int) {
+  require has_bits(summary, text, 0), 0 <= from < phrase.size
+  claim if lines_up(text, at, phrase, from) { has_bits(summary, phrase, from) }
+  decreases phrase.size - from
+
+  prove every next in from + 1..phrase.size {
+    every later in at + 1..text.size {
+      if lines_up(text, later, phrase, next) { has_bits(summary, phrase, next) }
+    }
+  } by {
+    lined_up_phrase_has_bits(summary, text, later, phrase, next)
+  }
+}
