@@ -197,6 +197,16 @@ test "an offer keeps its small print whatever its case or accents" with scenario
   })
 }
 
+test "a minus sign counts as a hyphen in an offer" with scenarios {
+  with_inputs(() => {
+    phrases: [Str] = ["-20%", "−30%", "1-2 days", "0% APR"]
+    offers: [Str] = ["−20%", "Now -30%", "In 1−2 days", "0.0% APR"]
+    expect_small_print(phrases, offers)
+    expect run_offers(phrases, offers + ["Now 20%", "Now 30%"])
+      == CommandResult { stdout: "6 ads exported, 4 with fallbacks. 0 ads withheld.\n" }
+  })
+}
+
 test "only accents are set aside in finding a phrase" with scenarios {
   with_inputs(() => {
     expect run_offers(["ハ", "하", "कम", "free"], ["パ", "한", "काम", "Golf réels"])
