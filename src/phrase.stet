@@ -62,7 +62,7 @@ spec fn reads_as(a: Char, b: Char) -> Bool {
   a == b or (is_hyphen(a) and is_hyphen(b)) or (is_apostrophe(a) and is_apostrophe(b))
 }
 
-spec fn is_hyphen(c: Char) -> Bool { c is '-' | '\u{2010}'..='\u{2015}' }
+spec fn is_hyphen(c: Char) -> Bool { c is '-' | '\u{2010}'..='\u{2015}' | '\u{2212}' }
 spec fn is_apostrophe(c: Char) -> Bool { c is '\'' | '‘' | '’' }
 spec fn is_separator(c: Char) -> Bool { c == ' ' or is_hyphen(c) }
 

@@ -241,6 +241,7 @@ table Sign    | typed: Str | read: Str | kind: Kind {
   first_dash  | "\u{2010}" | "-"       | :hyphen
   en_dash     | "\u{2013}" | "-"       | :hyphen
   last_dash   | "\u{2015}" | "-"       | :hyphen
+  minus       | "\u{2212}" | "-"       | :hyphen
 }
 
 fn typed(signs: [Sign]) -> Text { signs.map(sign => sign.typed).join("") }
@@ -321,7 +322,16 @@ test "every short phrase is found just where the model finds it" {
   }
 }
 
-type Gap = closed | space | hyphen | dash | mixed
+test "a minus sign finds whatever it would if it were any other sign" {
+  texts = short_texts(4).map(signs => typed(signs)).filter(text => text.has('%'))
+  for phrase in texts.filter(text => text.size < 4) {
+    for text in texts.filter(text => gets_small_print(text, phrase)) {
+      expect gets_small_print(text.replace("%", "−"), phrase.replace("%", "−"))
+    }
+  }
+}
+
+type Gap = closed | space | hyphen | dash | minus | mixed
 
 fn Gap.signs(self) -> List<Sign> {
   match self {
@@ -329,6 +339,7 @@ fn Gap.signs(self) -> List<Sign> {
     :space => [:space]
     :hyphen => [:hyphen]
     :dash => [:space, :en_dash, :space]
+    :minus => [:minus]
     :mixed => [:last_dash, :no_break, :space, :first_dash]
   }
 }
