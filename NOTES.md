@@ -3,9 +3,8 @@
 ## Open questions
 - Should a `when:` that finds nothing in a whole run be reported? Today it isn't, so
   `when: "half price"`, `when: half price, 50% off` and `when: free # legal` all let their offers
-  out without small print. So do near misses: `cashback` doesn't find "cash back", and `-20%`
-  doesn't find "−20%" with a true minus sign. A warning would also name phrases that a deck keeps
-  just in case.
+  out without small print. So do near misses: `cashback` doesn't find "cash back". A warning
+  would also name phrases that a deck keeps just in case.
 - What if a phrase's own slot has no value? Today `when: {discount} off` finds nothing in a row whose
   discount is blank or #N/A, so a typed "20% off" goes out there without small print. The
   alternative is to withhold all of that row's ads.

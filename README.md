@@ -57,7 +57,8 @@ order they're written. If nothing fits one, that ad is withheld.
 
 ### How a `when:` phrase is found
 - Case, invisible characters and a character's form, such as its width, make no difference. The
-  hyphen - and the dashes U+2010 to U+2015 all count as the same hyphen, and ‘ and ’ count as '.
+  hyphen -, the dashes U+2010 to U+2015 and the minus sign U+2212 all count as the same hyphen, and
+  ‘ and ’ count as '.
 - Accents make no difference, and the dotless ı counts as i, so `indirim` finds "İNDİRİM" and
   `réduction` finds "REDUCTION". The price is that `kış` also finds "kişi". An accent is any of the
   marks U+0300 to U+036F, typed separately or as part of a letter. Other marks count: `ハ` doesn't

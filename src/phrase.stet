@@ -219,6 +219,7 @@ fn is_in_gap(c: Char) -> Bool { c is ' ' | '-' }
 
 table plain(c: Char) -> Char {
   '\u{2010}'..='\u{2015}'  => '-'
+  '\u{2212}'               => '-'
   '\u{2018}' or '\u{2019}' => '\''
   else                     => c
 }
