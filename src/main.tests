@@ -289,6 +289,72 @@ test "only the client's data is searched for spreadsheet errors" with scenarios 
   })
 }
 
+fn warning(line: Int, phrase: Str) -> Text {
+  "adcopy: copy.txt:{line}: warning: nothing matches when: {phrase}\n"
+}
+
+const terms = "small print: terms\ntext: Terms apply."
+
+test "a phrase that finds nothing is warned of, and its ads still go out" with scenarios {
+  with_inputs(() => {
+    phrases = "when: \"half price\"\nwhen: half price, 50% off\nwhen: free"
+    ad = "ad: a\nheadline: Half price \{product}\ndescription: Free fitting in \{town}."
+    expect run_campaign("{terms}\n{phrases}\n{ad}", "town,product\nEly,Sofas\nDiss,Beds", room: 60)
+      == CommandResult {
+        stdout: "2 ads exported, 0 with fallbacks. 0 ads withheld.\n",
+        stderr: warning(3, `"half price"`) + warning(4, "half price, 50% off"),
+      }
+
+    expect exported() == [
+      "Half price Sofas|Free fitting in Ely.|Terms apply.",
+      "Half price Beds|Free fitting in Diss.|Terms apply.",
+    ]
+  })
+}
+
+test "a phrase whose slot never has a value is warned of" with scenarios {
+  with_inputs(() => {
+    phrases = "when: \{price}\nwhen: \{discount} off"
+    ad = "ad: a\nheadline: \{product} from \{price}\ndescription: 20% off in \{town}."
+    rows = "town,product,price,discount\nEly,Sofas,£299,\nDiss,Beds,,#N/A"
+    expect run_campaign("{terms}\n{phrases}\n{ad}", rows, room: 60) == CommandResult {
+      exit_code: 1,
+      stdout: "1 ad exported, 0 with fallbacks. 1 ad withheld.\n",
+      stderr: warning(4, `{discount} off`),
+    }
+  })
+}
+
+test "a phrase is used even by a wording that's tagged, too long or not needed" with scenarios {
+  with_inputs(() => {
+    phrases = "when: half price\nwhen: price\nwhen: free"
+    long = `Half price {product} in our {town} showroom today [terms]`
+    ad = "ad: a\nheadline: {long}\nor: \{product}\nor: Free fitting"
+    expect run_campaign("{terms}\n{phrases}\n{ad}", "town,product\nEly,Sofas", room: 60)
+      == CommandResult { stdout: "1 ad exported, 1 with fallbacks. 0 ads withheld.\n" }
+  })
+}
+
+test "a warning gives the phrase just as it was typed" with scenarios {
+  phrase = each(`{ TOWN }  [[Soldes]] # Été`, "\u{200f}מבצע\u{a0}\u{ad}\\n", "long".repeat(500))
+  with_inputs(() => {
+    expect run_campaign("{terms}\n\n  WHEN :  {phrase} \r\nad: a\nheadline: Go", data_text).stderr
+      == warning(4, phrase)
+  })
+}
+
+test "a run that writes nothing gives no warning" with scenarios {
+  with_inputs(() => {
+    unused = "{terms}\nwhen: free\nad: a\nheadline: Go"
+    expect run_campaign("{unused}\nor:", data_text) == refused("copy.txt:6: the wording is blank")
+
+    write_file("copy.txt", unused)
+    write_file("out/proof.txt/note", "The folder is in the way.")
+    blocked = run_command(command)
+    expect blocked.exit_code == 3 and not blocked.stderr.contains("warning")
+  })
+}
+
 // One very long phrase stands in for a deck's many, so that the difference is beyond doubt.
 test "a phrase with no slot isn't read again for every row" with scenarios {
   with_inputs(() => {
