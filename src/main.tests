@@ -355,6 +355,72 @@ test "a run that writes nothing gives no warning" with scenarios {
   })
 }
 
+// These serve as phrases, wordings and small print. A plain `contains` is the model of the search.
+table Words | source: Str {
+  free      | "free"
+  bed       | "bed"
+  free_bed  | "free bed"
+  quoted    | `"free"`
+  offer     | `{offer}`
+  free_item | `free {offer}`
+  too_long  | "a sofa that is far too long for any headline"
+}
+
+table Offer | cell: Str {
+  bed       | "bed"
+  sofa      | "sofa"
+  blank     | ""
+  error     | "#N/A"
+}
+
+fn Words.filled(self, offer: Offer) -> Text? {
+  if @source.has('{') and offer is :blank | :error { return none }
+  @source.replace(`{offer}`, offer.cell)
+}
+
+data DrawnNotice { text: Words, phrases: [Words?; 3] }
+data DrawnAd { headline: Words, is_tagged: Bool, fallback: Words?, description: Words? }
+type Offers = List<Offer> where 1 <= it.size <= 3
+
+fn DrawnAd.wordings(self) -> List<Words> {
+  [some(@headline), @fallback, @description].filter_map(words => words)
+}
+
+fn is_used(phrase: Words, ads: [DrawnAd], offers: Offers) -> Bool {
+  offers.any(
+    offer => phrase.filled(offer) is some(wanted)
+      and ads
+        .flat_map(ad => ad.wordings())
+        .any(words => words.filled(offer) is some(text) and text.contains(wanted))
+  )
+}
+
+test "there's a warning for each unused phrase, in order, and for no other" (
+  notices: [DrawnNotice; 2],
+  ads: [DrawnAd; 2],
+  offers: Offers,
+) with scenarios {
+  var lines = List<Text>(), warnings = ""
+  for at, notice in notices {
+    lines.append(["small print: n{at}", "text: {notice.text.source}"])
+    for phrase in notice.phrases.filter_map(words => words) {
+      lines.push("when: {phrase.source}")
+      if not is_used(phrase, ads, offers) { warnings.add(warning(lines.size, phrase.source)) }
+    }
+
+    ad = ads[at]
+    lines.push("ad: a{at}")
+    lines.push("headline: {ad.headline.source}{if ad.is_tagged { " [n0]" } else { "" }}")
+    if ad.fallback is some(words) { lines.push("or: {words.source}") }
+    if ad.description is some(words) { lines.push("description: {words.source}") }
+  }
+
+  rows = offers.map(offer => "\nEly,Sofas,{offer.cell}").join("")
+  with_inputs(() => {
+    expect run_campaign(lines.join("\n"), "town,product,offer{rows}", room: 12).stderr == warnings
+  })
+}
+
 // One very long phrase stands in for a deck's many, so that the difference is beyond doubt.
 test "a phrase with no slot isn't read again for every row" with scenarios {
   with_inputs(() => {
