@@ -1,10 +1,6 @@
 # Notes
 
 ## Open questions
-- Should a `when:` that finds nothing in a whole run be reported? Today it isn't, so
-  `when: "half price"`, `when: half price, 50% off` and `when: free # legal` all let their offers
-  out without small print. So do near misses: `cashback` doesn't find "cash back". A warning
-  would also name phrases that a deck keeps just in case.
 - What if a phrase's own slot has no value? Today `when: {discount} off` finds nothing in a row whose
   discount is blank or #N/A, so a typed "20% off" goes out there without small print. The
   alternative is to withhold all of that row's ads.
@@ -29,6 +25,7 @@
    spreadsheet error.
 6. No exported ad has the same headline twice.
 7. The proof sheet shows me every fallback and every withheld ad.
+8. I'm warned of every unused `when:`, and of no other.
 
 ## Other rules
 The owner has settled the first five.

@@ -77,8 +77,18 @@ order they're written. If nothing fits one, that ad is withheld.
 - The phrase is all the rest of its line, including any quotes, commas or #.
 - A phrase with a slot finds nothing in a row where that slot has no value.
 
-**Other spellings need their own `when:`.** `half price` doesn't find "1/2 price", and nothing warns
-you of that.
+**Other spellings need their own `when:`.** `half price` doesn't find "1/2 price".
+
+### Warnings
+Once both files are written, each `when:` that found nothing in the whole run gets a line on
+standard error, in the copy's order:
+
+    adcopy: copy.txt:3: warning: nothing matches when: "half price"
+
+Every wording is searched in every row, even one that's too long, isn't needed or has that small
+print anyway. A wording with a slot that has no value isn't, and nor is the text of small print. A
+warning changes neither file, nor the summary, nor the exit code. A phrase that finds one wording
+gets no warning, even if it misses another.
 
 ## What it writes
 **upload.csv** has a row for each ad, with every cell in quotes. Its columns are Ad, Placement, Town,

@@ -6,7 +6,9 @@ const search = Placement { name: "search", wide: 2, headline: 6, description: 12
 fn ready(text: Str, small_print: [Str] = []) -> Draft {
   notices = small_print.map(name => Notice { name, template: Template { pieces: [:words(name)] } })
   template = Template { pieces: [:words(text)] }
-  wording.draft(Alternative { template, tags: notices.map(notice => notice.name) }, notices, Map())
+  alternative = Alternative { template, tags: notices.map(notice => notice.name) }
+  var used = Set<Template>()
+  wording.draft(alternative, notices, Map(), edit used)
 }
 
 fn headline(drafts: List<Draft>) -> Candidates { Candidates { kind: :headline, drafts } }

@@ -84,7 +84,7 @@ fn read_notice(record: Record, columns: [Text]) -> Notice {
     match entry.tag {
       "text" if text is none => text = read_untagged(entry, columns)
       "text" => fail entry.mistake("this small print already has a \"text:\" line")
-      "when" => triggers.push(Trigger(read_untagged(entry, columns)))
+      "when" => triggers.push(Trigger(read_untagged(entry, columns), entry.line, entry.value))
       else => fail entry.mistake("small print can't have a line tagged \"{entry.tag}:\"")
     }
   }

@@ -30,7 +30,10 @@ test "a deck has ads and small print, in any order" {
     Notice {
       name: "sale",
       template: plain("Ends Monday."),
-      triggers: [Trigger(plain("half price")), Trigger(plain("50% off"))],
+      triggers: [
+        Trigger(plain("half price"), 9, "half price"),
+        Trigger(plain("50% off"), 11, "50% off"),
+      ],
     },
     Notice { name: "stock", template: plain("While stocks last.") },
   ]

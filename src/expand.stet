@@ -6,14 +6,15 @@ import ./deck { AdCopy, Deck, Field }
 import ./placement { FieldKind, Placement }
 import ./proof_sheet { Made, ProofSheet }
 import ./tables { Listing }
-import ./template { Cells }
+import ./template { Cells, Template }
 import ./upload { Column, Upload, ad_row, header_row }
-import ./wording { Draft, Notice }
+import ./wording { Draft, Notice, Trigger }
 
 // `made` is only for the claims, which tie both outputs to the same list of ads.
 pub type Expansion {
   pub readonly upload: Upload,
   pub readonly proof_sheet: ProofSheet,
+  pub readonly unused: List<Trigger> = [],  // The phrases that found nothing, in the copy's order.
   pub readonly made: ProofOnly<List<Made>> = proof_only([]),
 }
   claim @upload.text.bytes == header_row(@upload.columns()) + rows(@upload.columns(), @made)
@@ -69,6 +70,7 @@ pub fn all(deck: Deck, listings: [Listing]) -> Expansion {
   claim are_right(result.made, deck.notices)
 
   var expansion = Expansion { upload: Upload(deck), proof_sheet: ProofSheet() }
+  var used = Set<Template>()
   for i, ad_copy in deck.ads {
     invariant identical(expansion.made.map(made => order_of(made)), orders(deck.ads[..i], listings))
 
@@ -78,14 +80,22 @@ pub fn all(deck: Deck, listings: [Listing]) -> Expansion {
         orders(deck.ads[..i], listings) + orders_for_ad(ad_copy, listings[..j]),
       )
 
-      expansion.add_each_placement(ad_copy, deck.notices, listing)
+      expansion.add_each_placement(ad_copy, deck.notices, listing, edit used)
     }
   }
 
+  triggers = deck.notices.flat_map(notice => notice.triggers)
+  expansion.unused = triggers.filter(trigger => not used.has(trigger.template))
   expansion
 }
 
-fn Expansion.add_each_placement(edit self, ad_copy: AdCopy, notices: [Notice], listing: Listing) {
+fn Expansion.add_each_placement(
+  edit self,
+  ad_copy: AdCopy,
+  notices: [Notice],
+  listing: Listing,
+  edit used: Set<Template>,
+) {
   proved require @upload.has_room_for(ad_copy) and are_right(@made, notices)
   claim identical(
     @made.map(made => order_of(made)),
@@ -95,7 +105,7 @@ fn Expansion.add_each_placement(edit self, ad_copy: AdCopy, notices: [Notice], l
   claim are_right(@made, notices)
   claim every kind: FieldKind { @upload.room(kind) == (old @upload).room(kind) }
 
-  for at, outcome in outcomes(ad_copy, notices, listing.cells) {
+  for at, outcome in outcomes(ad_copy, notices, listing.cells, edit used) {
     invariant identical(
       @made.map(made => order_of(made)),
       (old @made).map(made => order_of(made))
@@ -176,7 +186,12 @@ spec fn is_right(
 }
 
 // Returns an outcome for each of the ad's placements.
-fn outcomes(ad_copy: AdCopy, notices: [Notice], cells: Cells) -> List<Outcome> {
+fn outcomes(
+  ad_copy: AdCopy,
+  notices: [Notice],
+  cells: Cells,
+  edit used: Set<Template>,
+) -> List<Outcome> {
   claim result.size == ad_copy.placements.size
   claim every at, outcome in result {
     is_right(outcome, ad_copy.fields, ad_copy.placements[at], notices, cells)
@@ -184,7 +199,9 @@ fn outcomes(ad_copy: AdCopy, notices: [Notice], cells: Cells) -> List<Outcome> {
 
   fields = ad_copy.fields.map(field => Candidates {
     kind: field.kind,
-    drafts: field.alternatives.map(alternative => wording.draft(alternative, notices, cells)),
+    drafts: field.alternatives.map(
+      alternative => wording.draft(alternative, notices, cells, edit used)
+    ),
   })
 
   ad_copy.placements.map(placement => {

@@ -8,6 +8,7 @@ import ./deck
 import ./expand { Expansion }
 import ./mistake { Mistake }
 import ./tables
+import ./wording { Trigger }
 
 // Expands ad copy for each town and product, with the first wording that fits each placement.
 data Options {
@@ -54,6 +55,14 @@ fn save(folder: Path, expansion: Expansion) {
   io.save(upload_path(folder), expansion.upload.text)
 }
 
+// A log line would escape the direction marks in Hebrew or Arabic, and a phrase can't have a
+// control character, so it's written as it is. A warning that can't be written doesn't change the
+// outcome.
+fn warn_of_unused(file: cli.File, trigger: Trigger) {
+  place = system.unquoted_line("{file}:{trigger.line}")
+  _ = Stderr.write("adcopy: {place}: warning: nothing matches when: {trigger.typed}\n")
+}
+
 fn run(options: Options) -> u8 {
   client = load(options.data, tables.parse_client_data)
   placements = load(options.limits, tables.parse_placements)
@@ -64,6 +73,7 @@ fn run(options: Options) -> u8 {
 
   expansion = expand.all(copy_deck, client.listings)
   save(folder, expansion) catch e { fail Failure.write_failed("{e.unquoted()}") }
+  for trigger in expansion.unused { warn_of_unused(options.deck, trigger) }
   Console.print(expansion.proof_sheet.summary())
   if expansion.proof_sheet.has_withheld() { 1 } else { 0 }
 }

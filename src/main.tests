@@ -162,6 +162,14 @@ fn expect_small_print(phrases: [Str], offers: [Str]) {
   expect exported().all(row => row == "Visit us|")
 }
 
+// No offer needs room for small print, and each phrase is warned of.
+fn expect_none_found(phrases: [Str], offers: [Str]) {
+  var stderr = ""
+  for at, phrase in phrases { stderr.add(warning(at + 3, phrase)) }
+  stdout = "{offers.size.with_commas()} ads exported, 0 with fallbacks. 0 ads withheld.\n"
+  expect run_offers(phrases, offers) == CommandResult { stdout, stderr }
+}
+
 test "an offer keeps its small print however it's spaced or hyphenated" with scenarios {
   with_inputs(() => {
     expect_small_print(["0% APR"], ["0%APR", "0 % APR", "0%-APR", "£299 0% APR", "£299 0%APR"])
@@ -209,17 +217,16 @@ test "a minus sign counts as a hyphen in an offer" with scenarios {
 
 test "only accents are set aside in finding a phrase" with scenarios {
   with_inputs(() => {
-    expect run_offers(["ハ", "하", "कम", "free"], ["パ", "한", "काम", "Golf réels"])
-      == CommandResult { stdout: "4 ads exported, 0 with fallbacks. 0 ads withheld.\n" }
+    expect_none_found(["ハ", "하", "कम", "free"], ["パ", "한", "काम", "Golf réels"])
   })
 }
 
 test "other words and numbers aren't taken for an offer" with scenarios {
   with_inputs(() => {
-    expect run_offers(
+    expect_none_found(
       ["0% APR", "free", "1-2 days", "-20%", "50% off"],
       ["10% APR", "10%APR", "Golf reels", "In 12 days", "Now 20%"],
-    ) == CommandResult { stdout: "5 ads exported, 0 with fallbacks. 0 ads withheld.\n" }
+    )
   })
 }
 
@@ -424,7 +431,6 @@ test "there's a warning for each unused phrase, in order, and for no other" (
 // One very long phrase stands in for a deck's many, so that the difference is beyond doubt.
 test "a phrase with no slot isn't read again for every row" with scenarios {
   with_inputs(() => {
-    expect run_offers(["送料無料".repeat(50_000)], List.filled(10_000, "Sale"))
-      == CommandResult { stdout: "10,000 ads exported, 0 with fallbacks. 0 ads withheld.\n" }
+    expect_none_found(["送料無料".repeat(50_000)], List.filled(10_000, "Sale"))
   })
 }

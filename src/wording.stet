@@ -8,18 +8,23 @@ import ./template { Cells, Finished, Template, Unfilled }
 pub data Notice { name: Text, template: Template, triggers: List<Trigger> = [] }
 
 // A "when:" phrase. One with no slot reads the same in every row, so it's evened out only once.
-pub type Trigger { pub readonly template: Template, fixed: Readings? }
+pub type Trigger {
+  pub readonly template: Template,
+  pub readonly line: Int,
+  pub readonly typed: Text,
+  fixed: Readings?,
+}
   claim if @template.pieces is [:words(words)] {
     readings_of(words) returns _ and @fixed == readings_of(words)
   } else {
     @fixed is none
   }
 
-pub fn Trigger.new(template: Template) -> Trigger {
+pub fn Trigger.new(template: Template, line: Int, typed: Str) -> Trigger {
   claim result.template == template
 
-  [:words(words)] = template.pieces else return Trigger { template, fixed: none }
-  Trigger { template, fixed: readings_of(words) }
+  [:words(words)] = template.pieces else return Trigger { template, line, typed, fixed: none }
+  Trigger { template, line, typed, fixed: readings_of(words) }
 }
 
 // `tags` are the names of the notices that the writer put after this line.
@@ -128,11 +133,26 @@ spec fn is_found_in_any(texts: Readings, phrases: Readings) -> Bool {
   }
 }
 
-fn calls_for(alternative: Alternative, readings: Readings, notice: Notice, cells: Cells) -> Bool {
+// Adds each of the notice's phrases that finds the wording to `used`.
+fn calls_for(
+  alternative: Alternative,
+  readings: Readings,
+  notice: Notice,
+  cells: Cells,
+  edit used: Set<Template>,
+) -> Bool {
   claim result == needs(alternative, readings, notice, cells)
 
-  alternative.tags.has(notice.name)
-    or notice.triggers.any(trigger => is_triggered(trigger, readings, cells))
+  var is_needed = alternative.tags.has(notice.name)
+  for trigger in notice.triggers {
+    if is_needed and used.has(trigger.template) { continue }
+    if is_triggered(trigger, readings, cells) {
+      used.add(trigger.template)
+      is_needed = true
+    }
+  }
+
+  is_needed
 }
 
 fn is_triggered(trigger: Trigger, readings: Readings, cells: Cells) -> Bool {
@@ -195,24 +215,31 @@ pub spec fn Draft.is_of(self, alternative: Alternative, notices: [Notice], cells
   }
 }
 
-pub fn draft(alternative: Alternative, notices: [Notice], cells: Cells) -> Draft {
+// Adds each phrase that finds the wording to `used`, even if its small print can't be filled.
+pub fn draft(
+  alternative: Alternative,
+  notices: [Notice],
+  cells: Cells,
+  edit used: Set<Template>,
+) -> Draft {
   require alternative.tags.all(tag => notices.any(notice => notice.name == tag))
   claim result.is_of(alternative, notices, cells)
 
   text = alternative.template.fill(cells) catch unfilled { return :unfilled(unfilled) }
   key = comparison_key(text)
   readings = readings_with_key(text, key)
-  var small_print = List<Finished>()
+  var small_print = List<Finished>(), stopped: Draft? = none
   for notice in notices {
-    if not calls_for(alternative, readings, notice, cells) { continue }
+    if not calls_for(alternative, readings, notice, cells, edit used) { continue }
     filled = notice.template.fill(cells) catch unfilled {
-      return :unfilled_notice(notice.name, unfilled)
+      if stopped is none { stopped = :unfilled_notice(notice.name, unfilled) }
+      continue
     }
 
     small_print.push(filled)
   }
 
-  :ready(Wording { text, key, small_print })
+  stopped else :ready(Wording { text, key, small_print })
 }
 
 // An offer that's there letter for letter, once case and form are set aside, has its small print.

@@ -2,17 +2,19 @@ import ./template
 
 fn parsed(source: Str) -> Template { template.parse(source, ["town", "offer", "ends"], 1) }
 
+fn when(source: Str) -> Trigger { Trigger(parsed(source), 1, source) }
+
 fn drafted(source: Str, tags: List<Text> = []) -> Draft {
   notices = [
     Notice {
       name: "local",
       template: parsed(`{town} store only.`),
-      triggers: [Trigger(parsed(`only in {town}`)), Trigger(parsed(`{ends}`))],
+      triggers: [when(`only in {town}`), when(`{ends}`)],
     },
     Notice {
       name: "finance",
       template: parsed("Subject to status."),
-      triggers: [Trigger(parsed("0% APR")), Trigger(parsed("loan")), Trigger(parsed("分割"))],
+      triggers: [when("0% APR"), when("loan"), when("分割")],
     },
     Notice { name: "sale", template: parsed(`Ends {ends}.`) },
   ]
@@ -22,7 +24,8 @@ fn drafted(source: Str, tags: List<Text> = []) -> Draft {
     ("offer", :value("0% APR")),
     ("ends", :unusable(:blank)),
   ])
-  draft(Alternative { template: parsed(source), tags }, notices, cells)
+  var used = Set<Template>()
+  draft(Alternative { template: parsed(source), tags }, notices, cells, edit used)
 }
 
 fn small_print_for(source: Str, tags: List<Text> = []) -> Text {
@@ -248,8 +251,9 @@ fn typed(signs: [Sign]) -> Text { signs.map(sign => sign.typed).join("") }
 fn Sign.is_in_gap(self) -> Bool { @kind is :space | :hyphen }
 
 fn gets_small_print(text: Str, phrase: Str) -> Bool {
-  notice = Notice { name: "terms", template: parsed("Terms."), triggers: [Trigger(parsed(phrase))] }
-  :ready(wording) = draft(Alternative { template: parsed(text) }, [notice], Map())
+  notice = Notice { name: "terms", template: parsed("Terms."), triggers: [when(phrase)] }
+  var used = Set<Template>()
+  :ready(wording) = draft(Alternative { template: parsed(text) }, [notice], Map(), edit used)
     else panic("the draft isn't ready")
 
   expect wording.text == text

@@ -30,6 +30,16 @@ expect_exit 0 "$PROGRAM" copy.txt --data data.csv --limits limits.csv --out new/
 cmp expected new/ads/upload.csv
 expect_text new/ads/proof.txt 'not "名古屋のソファ": its length is 14, and the limit is 12'
 
+printf 'small print: terms\ntext: Terms apply.\nwhen: 半額\n' | cat copy.txt - > unused.txt
+expect_exit 0 "$PROGRAM" unused.txt --data data.csv --limits limits.csv --out warned
+echo 'adcopy: unused.txt:6: warning: nothing matches when: 半額' | diff - err
+cmp new/ads/upload.csv warned/upload.csv
+cmp new/ads/proof.txt warned/proof.txt
+
+# A warning that can't be printed changes nothing either.
+"$PROGRAM" unused.txt --data data.csv --limits limits.csv --out warned > summary 2>&-
+cmp out summary
+
 expect_exit 2 "$PROGRAM" missing --data data.csv --limits limits.csv --out ads
 expect_text err 'no such file or folder'
 
