@@ -8,7 +8,7 @@ import ./proof_sheet { Made, ProofSheet }
 import ./tables { Listing }
 import ./template { Cells, Template }
 import ./upload { Column, Upload, ad_row, header_row }
-import ./wording { Draft, Notice, Trigger }
+import ./wording { Draft, Notice, Trigger, finds, is_listed }
 
 // `made` is only for the claims, which tie both outputs to the same list of ads.
 pub type Expansion {
@@ -64,21 +64,48 @@ spec fn are_right(ads: [Made], notices: [Notice]) -> Bool {
   }
 }
 
+// In some row, the phrase finds some wording of some ad, whether or not that wording was chosen.
+spec fn is_used(phrase: Template, ads: [AdCopy], listings: [Listing]) -> Bool {
+  any ad_copy in ads {
+    any listing in listings { is_used_in(phrase, ad_copy, listing.cells) }
+  }
+}
+
+spec fn is_used_in(phrase: Template, ad_copy: AdCopy, cells: Cells) -> Bool {
+  opaque
+  any field in ad_copy.fields {
+    any alternative in field.alternatives { finds(phrase, alternative, cells) }
+  }
+}
+
 pub fn all(deck: Deck, listings: [Listing]) -> Expansion {
   // Each ad is made once for each listing and each of its placements, in that order.
   claim identical(result.made.map(made => order_of(made)), orders(deck.ads, listings))
   claim are_right(result.made, deck.notices)
+  claim result.unused == deck.notices
+    .flat_map(notice => notice.triggers)
+    .filter(trigger => not is_used(trigger.template, deck.ads, listings))
 
   var expansion = Expansion { upload: Upload(deck), proof_sheet: ProofSheet() }
   var used = Set<Template>()
   for i, ad_copy in deck.ads {
     invariant identical(expansion.made.map(made => order_of(made)), orders(deck.ads[..i], listings))
+    invariant every phrase: Template {
+      used.has(phrase)
+        == (is_listed(phrase, deck.notices) and is_used(phrase, deck.ads[..i], listings))
+    }
 
     for j, listing in listings {
       invariant identical(
         expansion.made.map(made => order_of(made)),
         orders(deck.ads[..i], listings) + orders_for_ad(ad_copy, listings[..j]),
       )
+      invariant every phrase: Template {
+        used.has(phrase)
+          == (is_listed(phrase, deck.notices)
+            and (is_used(phrase, deck.ads[..i], listings)
+              or any k in 0..j { is_used_in(phrase, ad_copy, listings[k].cells) }))
+      }
 
       expansion.add_each_placement(ad_copy, deck.notices, listing, edit used)
     }
@@ -104,6 +131,11 @@ fn Expansion.add_each_placement(
   )
   claim are_right(@made, notices)
   claim every kind: FieldKind { @upload.room(kind) == (old @upload).room(kind) }
+  claim every phrase: Template {
+    used.has(phrase)
+      == ((old used).has(phrase)
+        or (is_listed(phrase, notices) and is_used_in(phrase, ad_copy, listing.cells)))
+  }
 
   for at, outcome in outcomes(ad_copy, notices, listing.cells, edit used) {
     invariant identical(
@@ -195,6 +227,12 @@ fn outcomes(
   claim result.size == ad_copy.placements.size
   claim every at, outcome in result {
     is_right(outcome, ad_copy.fields, ad_copy.placements[at], notices, cells)
+  }
+
+  claim every phrase: Template {
+    used.has(phrase)
+      == ((old used).has(phrase)
+        or (is_listed(phrase, notices) and is_used_in(phrase, ad_copy, cells)))
   }
 
   fields = ad_copy.fields.map(field => Candidates {

@@ -133,6 +133,21 @@ spec fn is_found_in_any(texts: Readings, phrases: Readings) -> Bool {
   }
 }
 
+pub spec fn is_listed(phrase: Template, notices: [Notice]) -> Bool {
+  any notice in notices {
+    any trigger in notice.triggers { trigger.template == phrase }
+  }
+}
+
+// The phrase is in the alternative, with both filled from this row.
+pub spec fn finds(phrase: Template, alternative: Alternative, cells: Cells) -> Bool {
+  opaque
+  any text: Text {
+    alternative.template.fills_to(cells, text)
+      and is_quoted(phrase, readings_with_key(text, comparison_key(text)), cells)
+  }
+}
+
 // Adds each of the notice's phrases that finds the wording to `used`.
 fn calls_for(
   alternative: Alternative,
@@ -142,9 +157,25 @@ fn calls_for(
   edit used: Set<Template>,
 ) -> Bool {
   claim result == needs(alternative, readings, notice, cells)
+  claim every phrase: Template {
+    used.has(phrase)
+      == ((old used).has(phrase)
+        or (is_quoted(phrase, readings, cells)
+          and any trigger in notice.triggers { trigger.template == phrase }))
+  }
 
   var is_needed = alternative.tags.has(notice.name)
-  for trigger in notice.triggers {
+  for at, trigger in notice.triggers {
+    invariant is_needed
+      == (alternative.tags.has(notice.name)
+        or any i in 0..at { is_quoted(notice.triggers[i].template, readings, cells) })
+    invariant every phrase: Template {
+      used.has(phrase)
+        == ((old used).has(phrase)
+          or (is_quoted(phrase, readings, cells)
+            and any i in 0..at { notice.triggers[i].template == phrase }))
+    }
+
     if is_needed and used.has(trigger.template) { continue }
     if is_triggered(trigger, readings, cells) {
       used.add(trigger.template)
@@ -224,12 +255,30 @@ pub fn draft(
 ) -> Draft {
   require alternative.tags.all(tag => notices.any(notice => notice.name == tag))
   claim result.is_of(alternative, notices, cells)
+  claim every phrase: Template {
+    used.has(phrase)
+      == ((old used).has(phrase)
+        or (is_listed(phrase, notices) and finds(phrase, alternative, cells)))
+  }
 
   text = alternative.template.fill(cells) catch unfilled { return :unfilled(unfilled) }
   key = comparison_key(text)
   readings = readings_with_key(text, key)
   var small_print = List<Finished>(), stopped: Draft? = none
-  for notice in notices {
+  for at, notice in notices {
+    invariant if stopped is some(draft) { draft.is_of(alternative, notices, cells) }
+    invariant every i in 0..at {
+      if stopped is none and needs(alternative, readings, notices[i], cells) {
+        any filled in small_print { notices[i].template.fills_to(cells, filled) }
+      }
+    }
+
+    invariant every filled in small_print {
+      any called in notices {
+        needs(alternative, readings, called, cells) and called.template.fills_to(cells, filled)
+      }
+    }
+
     if not calls_for(alternative, readings, notice, cells, edit used) { continue }
     filled = notice.template.fill(cells) catch unfilled {
       if stopped is none { stopped = :unfilled_notice(notice.name, unfilled) }
