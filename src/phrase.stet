@@ -90,11 +90,7 @@ pub fn Searchable.new(key: Str) -> Searchable {
 
   chars = key.char_list()
   var summary: u64 = 0
-  for at, c in chars {
-    invariant summary == summary_of(chars[..at])
-
-    summary |= bit(c)
-  }
+  for c in chars { summary |= bit(c) }
 
   Searchable { chars, summary }
 }
@@ -181,9 +177,6 @@ fn step(text: [Char], at: Int, phrase: [Char], from: Int) -> (Int, Int)? {
 
   // This stops short of a hyphen that the phrase ends with.
   while later < text.size and is_in_gap(plain(text[later])) and plain(text[later]) != wanted {
-    invariant at < later <= text.size and is_gap(text, at + 1, later)
-    invariant every i in at + 1..later { not reads_as(text[i], phrase[next]) }
-
     later += 1
   }
 

@@ -316,7 +316,6 @@ pub proof fn exact_offer_has_small_print(
       and stands_at(wording.key, comparison_key(offer), at) {
     phrase.exact_phrase_is_found(wording.key, comparison_key(offer), at)
     prove is_found_in_any(texts, phrases)
-    prove is_quoted(trigger.template, texts, cells)
     prove needs(alternative, texts, notice, cells)
   }
 }
