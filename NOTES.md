@@ -1,17 +1,7 @@
 # Notes
 
 ## Open questions
-- What if a phrase's own slot has no value? Today `when: {discount} off` finds nothing in a row whose
-  discount is blank or #N/A, so a typed "20% off" goes out there without small print. The
-  alternative is to withhold all of that row's ads.
-- Should a decimal point be part of a number? Today `when: 0% APR` finds "5.0% APR", which then gets
-  the 0% offer's small print.
-- Should other spreadsheet errors have no value? Today the German `#NV`, LibreOffice's `Err:502` and
-  `#####` aren't in README.md's list, so they're exported as written.
-- Will anyone open upload.csv in a spreadsheet? Today nothing is escaped, so there a headline such as
-  "-20% off", or a client's cell that starts with =, may be run as a formula.
-- Is an emoji wide if it's normally drawn as text, such as ❤ or ™? Today it counts as 1, and so do
-  the selector that turns it into a picture, and each of a flag's two letters.
+None.
 
 ## Rules that must always hold
 1. Each field uses my earliest wording that fits, and an ad is withheld only if a field has none.
@@ -28,7 +18,7 @@
 8. I'm warned of every unused `when:`, and of no other.
 
 ## Other rules
-The owner has settled the first five.
+The owner has settled the first eleven.
 - "Fits" means more than length. A wording is also passed over if one of its slots has no value, if
   it repeats an earlier headline, or if its small print can't be attached.
 - An earlier field never gives way to a later one. So an ad can be withheld although another
@@ -37,7 +27,15 @@ The owner has settled the first five.
 - Small print has a column and a length limit of its own, and never goes inside the description.
 - Wide characters are Unicode's wide and full-width ones, and emoji. Those of ambiguous width, such
   as ★ and ①, count as 1.
-- Length counts code points, so a separate accent and each part of a joined emoji count too.
+- An emoji that's normally drawn as text, such as ❤ or ™, counts as 1.
+- A phrase whose slot has no value finds nothing in that row.
+- A decimal point isn't part of a number. `0% APR` finds "5.0% APR", so that it can't miss
+  "0.0% APR".
+- `cashback` doesn't find "cash back".
+- The list of spreadsheet errors doesn't grow, so `#NV` is exported as written.
+- Nothing in upload.csv is escaped for a spreadsheet.
+- Length counts code points, so a separate accent and each part of a joined emoji count too. The
+  selector that turns ❤ into a picture counts as 1, and so does each of a flag's two letters.
 - Headlines are the same if they differ only in case, invisible characters or a character's form,
   such as its width. A run of spaces counts as one space. The rules for finding a `when:` phrase
   don't apply, so "Half price", "Half-price" and "Halfprice" are three headlines, and "Réduction"
@@ -66,6 +64,6 @@ The owner has settled the first five.
 - A second header among the data's rows, as when two files are joined, is a mistake. That's a row
   with the cells "town" and "product", whose own town or product is a column's name.
 - The upload table is ordered by ad, then data row, then placement. It has CR LF line endings and no
-  byte-order mark. It's meant for a program, so a cell that starts with = isn't escaped.
+  byte-order mark.
 - A run that's cut short may leave no upload.csv, but never one beside another run's proof.txt.
 - A run that would overwrite one of its inputs is refused.

@@ -17,10 +17,11 @@ or tabs. Case doesn't matter in tags or in the names of columns, placements and 
 column can fill a slot. A cell has no value if it's blank, or if it's a spreadsheet error: once
 trimmed, exactly `#N/A`, `#REF!`, `#VALUE!`, `#DIV/0!`, `#NAME?`, `#NUM!`, `#NULL!`, `#SPILL!`,
 `#CALC!` or `#ERROR!`. As a town or a product, that's a mistake. Other cells that start with #, such
-as `#1 for sofas`, are used as written.
+as `#1 for sofas`, are used as written. That includes other errors, such as the German `#NV`.
 
 **The limits** have a row for each placement. `small print` is the room for all of an ad's small
 print together, and `wide` says whether a wide character, such as 東, counts as 1 or 2.
+❤ and ™ always count as 1.
 
     placement,headline,description,small print,wide
     search,30,90,60,2
@@ -67,15 +68,19 @@ order they're written. If nothing fits one, that ad is withheld.
   none, so `cash back` finds "cash-back" and "cashback". Between two digits there has to be one:
   `1-2 days` doesn't find "12 days".
 - The wording may also have a gap where the phrase has none, except between two letters or two
-  digits. So `0% APR` finds "0 % APR", but `free` doesn't find "Golf reels".
+  digits. So `0% APR` finds "0 % APR", but `free` doesn't find "Golf reels", and `cashback` doesn't
+  find "cash back".
 - A hyphen at either end of the phrase isn't a gap, and has to be there: `-20%` doesn't find "20%".
 - A phrase counts inside a longer word ("free" in "Freeport"), but one that starts with a digit
   doesn't count straight after another. `0% APR` is found in "£299 0% APR", but not in "10% APR".
+- A decimal point isn't part of a number. `0% APR` finds "5.0% APR", so that it can't miss
+  "0.0% APR".
 - Digits that look different are separate numbers, as if a space stood between them. So `0% APR` is
   found in "①0% APR", and `2980万円` in "70㎡2980万円".
 - The phrase has to lie within one field.
 - The phrase is all the rest of its line, including any quotes, commas or #.
-- A phrase with a slot finds nothing in a row where that slot has no value.
+- A phrase with a slot finds nothing in a row where that slot has no value. So with a blank
+  discount, `{discount} off` doesn't find a typed "20% off".
 
 **Other spellings need their own `when:`.** `half price` doesn't find "1/2 price".
 
@@ -92,7 +97,8 @@ gets no warning, even if it misses another.
 
 ## What it writes
 **upload.csv** has a row for each ad, with every cell in quotes. Its columns are Ad, Placement, Town,
-Product, Headline 1 and so on, Description 1 and so on, and Small print.
+Product, Headline 1 and so on, Description 1 and so on, and Small print. Nothing is escaped for a
+spreadsheet, which may run a cell that starts with = or - as a formula.
 
 **proof.txt** lists the withheld ads, and then those that needed a fallback:
 
