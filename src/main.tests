@@ -407,6 +407,7 @@ test "there's a warning for each unused phrase, in order, and for no other" (
   ads: [DrawnAd; 2],
   offers: Offers,
 ) with scenarios {
+  set_time_limit(120s)
   var lines = List<Text>(), warnings = ""
   for at, notice in notices {
     lines.append(["small print: n{at}", "text: {notice.text.source}"])
