@@ -115,7 +115,8 @@ spreadsheet, which may run a cell that starts with = or - as a formula.
 | 101 | The summary couldn't be printed, though both files were written. Or the program crashed. |
 
 Two million ads of a few lines take about 10 seconds and 1.2 GB of memory. Every wording is searched
-for every phrase, so with 50 wordings and 30 phrases, 200,000 ads take about 15 seconds.
+for every phrase, so with 50 wordings and 30 phrases, 200,000 ads take about 10 seconds, or 30 if most
+of them have accents.
 
 ## How sure it is
 **Proved,** from the inputs as they were read to the bytes of the two outputs:
@@ -127,6 +128,9 @@ for every phrase, so with 50 wordings and 30 phrases, 200,000 ads take about 15 
   a `[NAME]`, or by a `when:` phrase that the rules above find.
 - A phrase that's in the line letter for letter is always found, unless it starts with a digit
   straight after another.
+- Setting accents aside never loses a phrase that's found with them.
+- The phrases picked for a warning are just those that find no wording in any row, in the copy's
+  order.
 - No two of an ad's headlines are the same.
 - The table has a row for each ad that wasn't withheld, and no other. Each line has a column, and
   each cell is in quotes, under its own heading.
@@ -134,10 +138,10 @@ for every phrase, so with 50 wordings and 30 phrases, 200,000 ads take about 15 
   each wording that was passed over, with a reason that's true. Its totals count each ad once.
 
 **Where the proofs stop.** Phrases and headlines are compared after case, form, invisible characters
-and runs of spaces have been evened out, and the proofs take that step as given. So "letter for
-letter" means after it: `cafe` isn't in "café", even if the accent was typed separately. They also
-take as given which characters are wide, letters or digits. They say nothing of a run that crashes
-or runs out of memory.
+and runs of spaces have been evened out, and phrases are also compared without their accents. The
+proofs take those steps as given, so "letter for letter" means after evening out. They also take as
+given which characters are wide, letters or digits. They say nothing of a run that crashes or runs
+out of memory.
 
 **Checked by a type,** at run time where need be: no wording or small print contains a brace, and no
 slot, town or product is filled with a spreadsheet error. That each `[NAME]` names some small print
@@ -148,6 +152,9 @@ is checked as the copy is read, and again whenever the wording is used.
   have to read back as they were typed.
 - Evening out case and form, which is tried on every character but the Turkish ı, and telling where
   one number ends and the next begins.
+- Taking off accents and reading ı as i, which is tried on every letter and mark.
+- Printing the warnings: their words, their line numbers, and that only a run that wrote both files
+  gives any.
 - Which characters are wide, by examples.
 - The order of one line's pieces of small print, that the table has no spare columns, and that a CSV
   reader gets its cells back.

@@ -217,7 +217,7 @@ spec fn is_right(
   }
 }
 
-// Returns an outcome for each of the ad's placements.
+// Returns an outcome for each of the ad's placements, and adds the phrases that it finds to `used`.
 fn outcomes(
   ad_copy: AdCopy,
   notices: [Notice],

@@ -133,6 +133,7 @@ spec fn is_found_in_any(texts: Readings, phrases: Readings) -> Bool {
   }
 }
 
+// The phrase is on one of these notices' "when:" lines.
 pub spec fn is_listed(phrase: Template, notices: [Notice]) -> Bool {
   any notice in notices {
     any trigger in notice.triggers { trigger.template == phrase }
@@ -317,5 +318,14 @@ pub proof fn exact_offer_has_small_print(
     phrase.exact_phrase_is_found(wording.key, comparison_key(offer), at)
     prove is_found_in_any(texts, phrases)
     prove needs(alternative, texts, notice, cells)
+  }
+}
+
+// Leaving out accents only ever adds to what the two comparison keys would find.
+pub proof fn accents_lose_no_offer(text: Str, offer: Str) {
+  claim if readings_of(text) returns texts
+      and readings_of(offer) returns phrases
+      and is_found(comparison_key(text).char_list(), comparison_key(offer).char_list()) {
+    is_found_in_any(texts, phrases)
   }
 }
