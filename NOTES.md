@@ -4,27 +4,33 @@
 None.
 
 ## Rules that must always hold
-1. Each field uses my earliest wording that fits, and an ad is withheld only if a field has none.
+1. Each field uses my earliest wording that fits, and an ad is withheld only if a field has none, or
+   a data slot in my layout has no value in its row.
 2. My words are exported exactly as I typed them, accents and all, and never cut. Only their slots
    are filled.
-3. Nothing is longer than its placement allows, counting wide characters as that placement does.
+3. Nothing is longer than its placement allows, counting wide characters as that placement does. That
+   includes a description with small print inside it. A layout's cells with no copy slot have no
+   limit.
 4. An offer never appears without its small print, whatever its case or accents and however it's
    spaced or hyphenated, within README.md's rules for finding a phrase. Setting accents aside never
-   loses an offer that would be found with them.
-5. No exported ad has an unfilled slot. No slot of it, or of its small print, is filled with a
-   spreadsheet error.
+   loses an offer that would be found with them. A layout's cells with no copy slot aren't searched.
+5. No exported ad has an unfilled slot. No slot of it, of its small print or of its row is filled
+   with a spreadsheet error from the data.
 6. No exported ad has the same headline twice.
 7. The proof sheet shows me every fallback and every withheld ad.
-8. I'm warned of every unused `when:`, and of no other.
+8. I'm warned of every unused `when:`, and of no other, with or without `--only`.
+9. Whatever the layout, an exported ad's row has each of its lines once, and all its small print,
+   whole.
 
 ## Other rules
 The owner has settled the first eleven.
 - "Fits" means more than length. A wording is also passed over if one of its slots has no value, if
   it repeats an earlier headline, or if its small print can't be attached.
-- An earlier field never gives way to a later one. So an ad can be withheld although another
-  combination would do.
+- An earlier field never gives way to a later one, except to leave Description 1 room for small print
+  that goes inside it. So an ad can be withheld although another combination would do.
 - If nothing fits a field, that ad is withheld whole, and the others are exported.
-- Small print has a column and a length limit of its own, and never goes inside the description.
+- Small print has a length limit of its own. It has its own column too, unless the layout has no
+  `{small print}`. Only then does it go inside Description 1, where both limits apply.
 - Wide characters are Unicode's wide and full-width ones, and emoji. Those of ambiguous width, such
   as ★ and ①, count as 1.
 - An emoji that's normally drawn as text, such as ❤ or ™, counts as 1.
@@ -66,4 +72,15 @@ The owner has settled the first eleven.
 - The upload table is ordered by ad, then data row, then placement. It has CR LF line endings and no
   byte-order mark.
 - A run that's cut short may leave no upload.csv, but never one beside another run's proof.txt.
-- A run that would overwrite one of its inputs is refused.
+- A run that would overwrite one of its inputs, including the layout, is refused.
+- If no ad runs in the `--only` placement, the table has just its header, and the exit code is 0.
+- A layout's headings and values are trimmed. A control character in either is a mistake, and so is a
+  brace in a heading.
+- A copy slot's number is in plain digits, after one space. `{headline 01}` and `{headline 0}` aren't
+  copy slots, so they're unknown unless the data has such a column.
+- `{ad}` and `{placement}` give the names as the copy and the limits spell them, even `#REF!`. In the
+  copy, those slots still name the data's columns.
+- For an ad that's withheld over the layout, the proof sheet gives each column that can't be filled,
+  with its first slot that has no value, and no wordings. The row is still searched for the warnings.
+- Where small print goes inside Description 1, the proof sheet also lists it on its usual line. A
+  withheld ad's Description 1 is shown with the small print so far.
