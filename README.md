@@ -9,6 +9,9 @@ wording calls for. It never cuts text.
 
 That prints `8 ads exported, 6 with fallbacks. 0 ads withheld.` and writes two files in tmp/ads.
 
+With `--only PLACEMENT`, just that placement's ads are made and counted. The warnings and the
+standard columns are the same as without it.
+
 ## What it reads
 All three files are UTF-8. The two tables are CSV with a header row, separated by commas, semicolons
 or tabs. Case doesn't matter in tags or in the names of columns, placements and small print.

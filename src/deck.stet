@@ -11,6 +11,19 @@ pub data Field { kind: FieldKind, alternatives: List<Alternative> }
 pub data AdCopy { name: Value, placements: List<Placement>, fields: List<Field> }
 pub data Deck { notices: List<Notice>, ads: List<AdCopy> }
 
+// An ad that doesn't run there stays, with no placements, so that the warnings and the standard
+// columns still take it into account.
+pub fn Deck.keep_only(edit self, wanted: Placement) {
+  claim @notices == old @notices and @ads.size == (old @ads).size
+  claim every i, ad_copy in old @ads {
+    @ads[i].name == ad_copy.name
+      and @ads[i].fields == ad_copy.fields
+      and @ads[i].placements == ad_copy.placements.filter(placement => placement == wanted)
+  }
+
+  for edit ad_copy in @ads { ad_copy.placements.retain(placement => placement == wanted) }
+}
+
 data Entry { line: Int, tag: Text, value: Text }
 data Record { heading: Entry, entries: List<Entry> = [] }
 
@@ -121,8 +134,7 @@ fn read_ad(record: Record, notices: [Notice], columns: [Text], placements: [Plac
 
 fn read_placements(entry: Entry, placements: [Placement]) -> List<Placement> {
   entry.value.split(',').map(name => {
-    key = unicode.name_key(name)
-    placements.first_where(placement => unicode.name_key(placement.name) == key)
+    placements.first_where(placement => placement.is_named(name))
       else fail entry.mistake("the limits have no placement named \"{name.trim()}\"")
   })
 }

@@ -1,4 +1,4 @@
-// adcopy COPY --data FILE --limits FILE --out FOLDER
+// adcopy COPY --data FILE --limits FILE --out FOLDER [--only PLACEMENT]
 //
 // This is the only module that uses files.
 import cli
@@ -16,9 +16,12 @@ data Options {
   data: cli.File,    // the client's CSV table, with a row for each town and product
   limits: cli.File,  // a CSV table of each placement's length limits
   out: cli.File,     // the folder for upload.csv and proof.txt
+  only: Text?,       // make just this placement's ads
 }
 
-Options is cli.Cli { deck as "COPY", out as "--out FOLDER" }
+Options is cli.Cli {
+  deck as "COPY", out as "--out FOLDER", only as "--only PLACEMENT"
+}
 
 // The ways that a run can fail. Each one holds the message for the user.
 type Failure = bad_input(Text) | write_failed(Text)
@@ -66,7 +69,12 @@ fn warn_of_unused(file: cli.File, trigger: Trigger) {
 fn run(options: Options) -> u8 {
   client = load(options.data, tables.parse_client_data)
   placements = load(options.limits, tables.parse_placements)
-  copy_deck = load(options.deck, text => deck.parse(text, client.columns, placements))
+  var copy_deck = load(options.deck, text => deck.parse(text, client.columns, placements))
+  if options.only is some(name) {
+    wanted = placements.first_where(placement => placement.is_named(name))
+      else fail Failure.bad_input("--only: {options.limits} has no placement named \"{name}\"")
+    copy_deck.keep_only(wanted)
+  }
 
   folder = options.out.path()
   for input in [options.deck, options.data, options.limits] { refuse_to_overwrite(input, folder) }

@@ -435,3 +435,35 @@ test "a phrase with no slot isn't read again for every row" with scenarios {
     expect_none_found(["送料無料".repeat(50_000)], List.filled(10_000, "Sale"))
   })
 }
+
+test "--only makes and counts one placement's ads, under the same columns" with scenarios {
+  name = each("banner", "BANNER")
+  with_inputs(() => {
+    summary = "2 ads exported, 2 with fallbacks. 0 ads withheld.\n"
+    expect run_command("{command} --only {name}") == CommandResult { stdout: summary }
+    expect read_file("out/upload.csv")
+      == expected_upload.lines().filter(row => not row.contains("search")).join("\r\n") + "\r\n"
+    expect read_file("out/proof.txt") is some(sheet) and not sheet.contains("search")
+  })
+}
+
+test "--only needs a placement that's in the limits" with scenarios {
+  with_inputs(() => {
+    expect run_command("{command} --only feed")
+      == refused(`--only: limits.csv has no placement named "feed"`)
+    expect outputs() == (none, none)
+  })
+}
+
+test "--only gives the same warnings, even if it leaves no ad" with scenarios {
+  with_inputs(() => {
+    ad = "ad: a\nplacements: search\nheadline: Free beds"
+    write_file("copy.txt", "{terms}\nwhen: free\nwhen: sale\n{ad}")
+    expect run_command("{command} --only banner") == CommandResult {
+      stdout: "0 ads exported, 0 with fallbacks. 0 ads withheld.\n",
+      stderr: warning(4, "sale"),
+    }
+
+    expect exported().is_empty()
+  })
+}

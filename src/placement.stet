@@ -20,6 +20,10 @@ pub data Placement {
   small_print: Limit,  // For all of an ad's small print together.
 }
 
+pub fn Placement.is_named(self, name: Str) -> Bool {
+  unicode.name_key(@name) == unicode.name_key(name)
+}
+
 pub fn Placement.limit(self, kind: FieldKind) -> Limit {
   // The code and the claims on choosing both call this, so they couldn't show a slip in it.
   claim result == if kind == :headline { @headline } else { @description }
