@@ -6,6 +6,12 @@ import ./wording { Draft, Wording }
 // One field's drafts, in the writer's order.
 pub data Candidates { kind: FieldKind, drafts: List<Draft> }
 
+// Small print is exported in a column of its own, or at the end of Description 1.
+pub type SmallPrintPlace = own_column | in_description
+
+// What has to carry an ad's small print. An ad with no description has no `drafts`.
+pub type Carrier = own_column | description(drafts: [Draft])
+
 // Why a draft doesn't fit.
 pub type Obstacle =
   | unfilled(Unfilled)
@@ -13,6 +19,9 @@ pub type Obstacle =
   | too_long(text: Text, length: Int)
   | repeated_headline(text: Text)
   | small_print_too_long(text: Text, length: Int)
+  | description_overflows(text: Text, length: Int)
+  | no_description_fits(text: Text)
+  | no_description(text: Text)
 
 // `passed_over` has an obstacle for each of the drafts before the chosen one.
 pub data Line { kind: FieldKind, wording: Wording, passed_over: List<Obstacle> }
@@ -20,6 +29,7 @@ pub data Line { kind: FieldKind, wording: Wording, passed_over: List<Obstacle> }
 // These claims say what must never happen, whatever the rule for choosing is.
 pub type Ad {
   pub readonly placement: Placement,
+  pub readonly small_print_place: SmallPrintPlace,
   pub readonly lines: List<Line> = [],
   pub readonly small_print: List<Finished> = [],
 }
@@ -31,6 +41,9 @@ pub type Ad {
     }
   }
   claim @placement.counted_joined(@small_print) <= @placement.small_print
+  claim if @small_print_place == :in_description and first_description(@lines) is some(line) {
+    @placement.counted_joined([line.wording.text] + @small_print) <= @placement.description
+  }
   // No wording lacks its small print.
   claim every line in @lines {
     every text in line.wording.small_print { @small_print.has(text) }
@@ -59,14 +72,54 @@ pub spec fn small_print_of(lines: [Line]) -> [Finished] {
   merged(small_print_of(lines[..lines.size - 1]), last.wording.small_print)
 }
 
+pub spec fn first_description(lines: [Line]) -> Line? {
+  lines.first_where(line => line.kind == :description)
+}
+
 // What it means for a draft to fit, after the lines that are already chosen.
-pub spec fn fits(draft: Draft, kind: FieldKind, earlier: [Line], placement: Placement) -> Bool {
+pub spec fn fits(
+  draft: Draft,
+  kind: FieldKind,
+  earlier: [Line],
+  placement: Placement,
+  carrier: Carrier,
+) -> Bool {
   draft is :ready(wording)
     and placement.counted(wording.text) <= placement.limit(kind)
     and not (kind == :headline
       and any line in earlier { line.kind == :headline and line.wording.key == wording.key })
     and placement.counted_joined(merged(small_print_of(earlier), wording.small_print))
       <= placement.small_print
+    and is_carried(wording, kind, earlier, placement, carrier)
+}
+
+// What fitting also means where the small print goes inside Description 1.
+spec fn is_carried(
+  wording: Wording,
+  kind: FieldKind,
+  earlier: [Line],
+  placement: Placement,
+  carrier: Carrier,
+) -> Bool {
+  :description(drafts) = carrier else return true
+  so_far = small_print_of(earlier)
+  all = merged(so_far, wording.small_print)
+  adds_none = every text in wording.small_print { so_far.has(text) }
+  if first_description(earlier) is some(line) {
+    adds_none or placement.counted_joined([line.wording.text] + all) <= placement.description
+  } else if kind == :description {
+    placement.counted_joined([wording.text] + all) <= placement.description
+  } else {
+    adds_none or any draft in drafts { could_carry(draft, all, placement) }
+  }
+}
+
+// The draft would fit as Description 1, with this small print and any of its own.
+spec fn could_carry(draft: Draft, small_print: [Finished], placement: Placement) -> Bool {
+  :ready(wording) = draft else return false
+  all = merged(small_print, wording.small_print)
+  placement.counted_joined(all) <= placement.small_print
+    and placement.counted_joined([wording.text] + all) <= placement.description
 }
 
 // What the obstacle says of the draft is true.
@@ -76,6 +129,7 @@ pub spec fn Obstacle.is_true_of(
   kind: FieldKind,
   earlier: [Line],
   placement: Placement,
+  carrier: Carrier,
 ) -> Bool {
   match self {
     :unfilled(unfilled) => draft is :unfilled(actual) and actual == unfilled
@@ -93,6 +147,26 @@ pub spec fn Obstacle.is_true_of(
       and wording.text == text
       and length == placement.counted_joined(merged(small_print_of(earlier), wording.small_print))
       and length > placement.small_print
+    :description_overflows(text, length) => draft is :ready(wording)
+      and wording.text == text
+      and carrier is :description(_)
+      and (kind == :description or first_description(earlier) is not none)
+      and length == placement.counted_joined(
+        [first_description(earlier)?.wording.text else wording.text]
+          + merged(small_print_of(earlier), wording.small_print)
+      )
+      and length > placement.description
+    :no_description_fits(text) => draft is :ready(wording)
+      and wording.text == text
+      and carrier is :description(drafts)
+      and not drafts.is_empty()
+      and every other in drafts {
+        not could_carry(other, merged(small_print_of(earlier), wording.small_print), placement)
+      }
+    :no_description(text) => draft is :ready(wording)
+      and wording.text == text
+      and not wording.small_print.is_empty()
+      and carrier is :description([])
   }
 }
 
@@ -102,9 +176,10 @@ spec fn explains(
   field: Candidates,
   earlier: [Line],
   placement: Placement,
+  carrier: Carrier,
 ) -> Bool {
   obstacles.size <= field.drafts.size and every i, obstacle in obstacles {
-    obstacle.is_true_of(field.drafts[i], field.kind, earlier, placement)
+    obstacle.is_true_of(field.drafts[i], field.kind, earlier, placement, carrier)
   }
 }
 
@@ -113,65 +188,85 @@ spec fn is_earliest_fit(
   field: Candidates,
   earlier: [Line],
   placement: Placement,
+  carrier: Carrier,
 ) -> Bool {
   chosen = line.passed_over.size
   line.kind == field.kind
     and chosen < field.drafts.size
     and field.drafts[chosen] == :ready(line.wording)
-    and fits(field.drafts[chosen], field.kind, earlier, placement)
-    and every i in 0..chosen { not fits(field.drafts[i], field.kind, earlier, placement) }
-    and explains(line.passed_over, field, earlier, placement)
+    and fits(field.drafts[chosen], field.kind, earlier, placement, carrier)
+    and every i in 0..chosen {
+      not fits(field.drafts[i], field.kind, earlier, placement, carrier)
+    }
+    and explains(line.passed_over, field, earlier, placement, carrier)
 }
 
-pub fn compose(fields: [Candidates], placement: Placement) -> Outcome {
+pub fn carrier_of(fields: [Candidates], place: SmallPrintPlace) -> Carrier {
+  if place == :own_column { return :own_column }
+  at = fields.find_where(field => field.kind == :description) else return :description([])
+  :description(fields[at].drafts)
+}
+
+pub fn compose(fields: [Candidates], placement: Placement, place: SmallPrintPlace) -> Outcome {
+  spec holder = carrier_of(fields, place)
+
   // Every field is there, with its earliest draft that fits.
   claim if result is :complete(ad) {
     ad.placement == placement
+      and ad.small_print_place == place
       and ad.lines.size == fields.size
-      and every i, line in ad.lines { is_earliest_fit(line, fields[i], ad.lines[..i], placement) }
+      and every i, line in ad.lines {
+        is_earliest_fit(line, fields[i], ad.lines[..i], placement, holder)
+      }
       and ad.small_print == small_print_of(ad.lines)
   }
 
   // An ad is withheld only if choosing in that way leads to a field where nothing fits.
   claim if result is :withheld(ad, obstacles) {
     ad.placement == placement
+      and ad.small_print_place == place
       and ad.lines.size < fields.size
       and obstacles.size == fields[ad.lines.size].drafts.size
-      and explains(obstacles, fields[ad.lines.size], ad.lines, placement)
-      and every i, line in ad.lines { is_earliest_fit(line, fields[i], ad.lines[..i], placement) }
+      and explains(obstacles, fields[ad.lines.size], ad.lines, placement, holder)
+      and every i, line in ad.lines {
+        is_earliest_fit(line, fields[i], ad.lines[..i], placement, holder)
+      }
       and every draft in fields[ad.lines.size].drafts {
-        not fits(draft, fields[ad.lines.size].kind, ad.lines, placement)
+        not fits(draft, fields[ad.lines.size].kind, ad.lines, placement, holder)
       }
   }
 
-  var ad = Ad { placement }
+  carrier = carrier_of(fields, place)
+  var ad = Ad { placement, small_print_place: place }
   for field in fields {
-    if ad.add_earliest_fit(field) is some(obstacles) { return :withheld(ad, obstacles) }
+    if ad.add_earliest_fit(field, carrier) is some(obstacles) { return :withheld(ad, obstacles) }
   }
 
   :complete(ad)
 }
 
 // If no draft fits, this adds nothing, and returns the obstacle to each.
-fn Ad.add_earliest_fit(edit self, field: Candidates) -> List<Obstacle>? {
+fn Ad.add_earliest_fit(edit self, field: Candidates, carrier: Carrier) -> List<Obstacle>? {
   proved require @small_print == small_print_of(@lines)
+  proved require (carrier is :own_column) == (@small_print_place == :own_column)
   claim @small_print == small_print_of(@lines) and @placement == old @placement
+  claim @small_print_place == old @small_print_place
   claim if result is none {
     @lines.size == (old @lines).size + 1
       and @lines[..@lines.size - 1] == old @lines
-      and is_earliest_fit(@lines[@lines.size - 1], field, old @lines, @placement)
+      and is_earliest_fit(@lines[@lines.size - 1], field, old @lines, @placement, carrier)
   } else {
     @lines == old @lines
-      and every draft in field.drafts { not fits(draft, field.kind, @lines, @placement) }
+      and every draft in field.drafts { not fits(draft, field.kind, @lines, @placement, carrier) }
   }
 
   claim if result is some(obstacles) {
-    obstacles.size == field.drafts.size and explains(obstacles, field, @lines, @placement)
+    obstacles.size == field.drafts.size and explains(obstacles, field, @lines, @placement, carrier)
   }
 
   var passed_over = List<Obstacle>()
   for draft in field.drafts {
-    (wording, small_print) = @admit(draft, field.kind) catch obstacle {
+    (wording, small_print) = @admit(draft, field.kind, carrier) catch obstacle {
       passed_over.push(obstacle)
       continue
     }
@@ -186,7 +281,7 @@ fn Ad.add_earliest_fit(edit self, field: Candidates) -> List<Obstacle>? {
 
 // Returns the draft's wording and all the small print that the ad would then have, or fails with
 // the obstacle.
-fn Ad.admit(self, draft: Draft, kind: FieldKind) -> (Wording, List<Finished>) {
+fn Ad.admit(self, draft: Draft, kind: FieldKind, carrier: Carrier) -> (Wording, List<Finished>) {
   wording = match draft {
     :ready(wording) => wording
     :unfilled(unfilled) => fail Obstacle.unfilled(unfilled)
@@ -200,8 +295,39 @@ fn Ad.admit(self, draft: Draft, kind: FieldKind) -> (Wording, List<Finished>) {
   small_print = merge(@small_print, wording.small_print)
   needed = @placement.joined_length(small_print)
   if needed > @placement.small_print { fail Obstacle.small_print_too_long(wording.text, needed) }
+  if carrier is :description(drafts) { @check_carried(wording, kind, small_print, drafts) }
 
   (wording, small_print)
+}
+
+// Fails with the obstacle unless Description 1, which has these `drafts`, can carry all the small
+// print that the ad would have with this wording.
+fn Ad.check_carried(
+  self,
+  wording: Wording,
+  kind: FieldKind,
+  small_print: [Finished],
+  drafts: [Draft],
+) {
+  chosen = @lines.first_where(line => line.kind == :description)
+  if chosen is not none or kind == :description {
+    length = @placement.length_with(chosen?.wording.text else wording.text, small_print)
+    if length > @placement.description { fail Obstacle.description_overflows(wording.text, length) }
+  } else if not wording.small_print.all(text => @small_print.has(text)) {
+    if drafts.is_empty() { fail Obstacle.no_description(wording.text) }
+    if not drafts.any(draft => can_carry(draft, small_print, @placement)) {
+      fail Obstacle.no_description_fits(wording.text)
+    }
+  }
+}
+
+fn can_carry(draft: Draft, small_print: [Finished], placement: Placement) -> Bool {
+  claim result == could_carry(draft, small_print, placement)
+
+  :ready(wording) = draft else return false
+  all = merge(small_print, wording.small_print)
+  placement.joined_length(all) <= placement.small_print
+    and placement.length_with(wording.text, all) <= placement.description
 }
 
 fn Ad.has_headline(self, wording: Wording) -> Bool {
@@ -216,4 +342,23 @@ fn merge(texts: [Finished], more: [Finished]) -> List<Finished> {
   var all = copy texts
   for text in more { _ = all.push_unique(text) }
   all
+}
+
+// What's exported for the line, where `number` counts the ad's lines of that kind from 1.
+pub spec fn Ad.exported(self, line: Line, number: Int) -> [u8] {
+  if @small_print_place == :in_description and line.kind == :description and number == 1 {
+    ([line.wording.text] + @small_print).map(text => text.bytes).join(" ")
+  } else {
+    line.wording.text.bytes
+  }
+}
+
+pub fn Ad.exported_text(self, line: Line, number: Int) -> Text {
+  claim result.bytes == @exported(line, number)
+
+  if @small_print_place == :in_description and line.kind == :description and number == 1 {
+    ([line.wording.text] + @small_print).join(" ")
+  } else {
+    line.wording.text
+  }
 }

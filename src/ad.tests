@@ -16,7 +16,7 @@ fn description(drafts: List<Draft>) -> Candidates { Candidates { kind: :descript
 
 // The ad's lines and then its small print, which is marked with *.
 fn chosen(fields: [Candidates], placement: Placement = search) -> Text {
-  :complete(ad) = compose(fields, placement) else return "withheld"
+  :complete(ad) = compose(fields, placement, :own_column) else return "withheld"
   (ad.lines.map(line => "{line.wording.text}") + ad.small_print.map(text => "*{text}")).join("|")
 }
 
@@ -71,8 +71,8 @@ test "a withheld ad says what stopped each draft" {
     ready("Free", ["1234567890"]),
   ])
 
-  :withheld(ad, obstacles) =
-    compose([headline([ready("Sale")]), stuck], search) else panic("the ad is complete")
+  :withheld(ad, obstacles) = compose([headline([ready("Sale")]), stuck], search, :own_column)
+    else panic("the ad is complete")
 
   expect ad.lines.size == 1
   expect obstacles == [
@@ -82,4 +82,64 @@ test "a withheld ad says what stopped each draft" {
     :repeated_headline("Sale"),
     :small_print_too_long("Free", 10),
   ]
+}
+
+// The ad's lines as they're exported, with its small print inside Description 1.
+fn carried(fields: [Candidates], placement: Placement = search) -> Text {
+  :complete(ad) = compose(fields, placement, :in_description) else return "withheld"
+  var texts = List<Text>()
+  for at, line in ad.lines {
+    texts.push(ad.exported_text(line, ad.lines[..=at].count(other => other.kind == line.kind)))
+  }
+
+  texts.join("|")
+}
+
+test "Description 1 carries all the small print in order, and has no space without any" {
+  expect carried([
+    headline([ready("Free", ["A."])]),
+    description([ready("Go", ["B.", "A."])]),
+    description([ready("Now", ["C."])]),
+  ]) == "Free|Go A. B. C.|Now"
+
+  expect carried([headline([ready("Sofas")]), description([ready("123456789012")])])
+    == "Sofas|123456789012"
+}
+
+test "Description 1 falls back to make room for an earlier offer's small print" {
+  fields = [
+    headline([ready("Free", ["Ends"]), ready("Sofas")]),
+    description([ready("12345678"), ready("1234567")]),
+  ]
+
+  expect carried(fields, Placement { ..search, description: 13 }) == "Free|12345678 Ends"
+  expect carried(fields) == "Free|1234567 Ends"
+  expect carried(fields, Placement { ..search, description: 11 }) == "Sofas|12345678"
+  expect carried(fields, Placement { ..search, small_print: 3 }) == "Sofas|12345678"
+}
+
+test "a later offer gives way to the Description 1 that's already chosen" {
+  first = description([ready("12345678"), ready("1")])
+  offer = [ready("Free", ["Ends"]), ready("Sofas")]
+  expect carried([first, headline(offer)]) == "12345678|Sofas"
+  expect carried([first, description(offer)]) == "12345678|Sofas"
+  expect carried([first, headline([ready("Free", ["Ends"])])]) == "withheld"
+}
+
+test "a Description 1 that's still to come is counted with its own small print" {
+  offer = headline([ready("Free", ["Ends"]), ready("Sofas")])
+  expect carried([offer, description([ready("123", ["T&Cs"])])]) == "Sofas|123 T&Cs"
+  expect carried([offer, description([ready("12", ["T&Cs"])])]) == "Free|12 Ends T&Cs"
+  expect carried([offer, description([ready("1234567", ["Ends"])])]) == "Free|1234567 Ends"
+  expect carried([offer, description([ready("1", ["Terms"])])]) == "Sofas|1 Terms"
+
+  blank = Draft.unfilled(Unfilled { slot: "price", flaw: :blank })
+  expect carried([offer, description([blank, ready("12345678")])]) == "Sofas|12345678"
+}
+
+test "only Description 1 can carry small print" {
+  offer = headline([ready("Free", ["Ends"]), ready("Sofas")])
+  expect carried([offer]) == "Sofas"
+  expect carried([offer, description([ready("12345678")]), description([ready("1")])])
+    == "Sofas|12345678|1"
 }

@@ -1,7 +1,9 @@
 // Makes every ad in the deck for every listing and placement.
 part proofs/expand
 
-import ./ad { Ad, Candidates, Line, Obstacle, Outcome, fits, small_print_of }
+import ./ad {
+  Ad, Candidates, Carrier, Line, Obstacle, Outcome, SmallPrintPlace, fits, small_print_of,
+}
 import ./deck { AdCopy, Deck, Field }
 import ./placement { FieldKind, Placement }
 import ./proof_sheet { Made, ProofSheet }
@@ -58,6 +60,7 @@ spec fn are_right(ads: [Made], notices: [Notice]) -> Bool {
       made.outcome,
       made.ad_copy.fields,
       order_of(made).placement,
+      :own_column,
       notices,
       made.listing.cells,
     )
@@ -137,7 +140,7 @@ fn Expansion.add_each_placement(
         or (is_listed(phrase, notices) and is_used_in(phrase, ad_copy, listing.cells)))
   }
 
-  for at, outcome in outcomes(ad_copy, notices, listing.cells, edit used) {
+  for at, outcome in outcomes(ad_copy, :own_column, notices, listing.cells, edit used) {
     invariant identical(
       @made.map(made => order_of(made)),
       (old @made).map(made => order_of(made))
@@ -164,12 +167,29 @@ fn Expansion.add(edit self, ad_copy: AdCopy, listing: Listing, outcome: Outcome)
   @made = proof_only(@made + [Made { ad_copy, listing, outcome }])
 }
 
+// The carrier is the small print's own column, or else has the drafts of the ad's first
+// description.
+spec fn is_carrier_of(
+  carrier: Carrier,
+  fields: [Field],
+  place: SmallPrintPlace,
+  notices: [Notice],
+  cells: Cells,
+) -> Bool {
+  :description(drafts) = carrier else return place == :own_column
+  alternatives = fields.first_where(field => field.kind == :description)?.alternatives else []
+  place == :in_description
+    and drafts.size == alternatives.size
+    and every i, draft in drafts { draft.is_of(alternatives[i], notices, cells) }
+}
+
 // None of the field's first alternatives fits after the `earlier` lines, each for the reason given.
 spec fn rules_out(
   obstacles: [Obstacle],
   field: Field,
   earlier: [Line],
   placement: Placement,
+  carrier: Carrier,
   notices: [Notice],
   cells: Cells,
 ) -> Bool {
@@ -177,20 +197,34 @@ spec fn rules_out(
   obstacles.size <= field.alternatives.size and every i, obstacle in obstacles {
     any draft: Draft {
       draft.is_of(field.alternatives[i], notices, cells)
-        and not fits(draft, field.kind, earlier, placement)
-        and obstacle.is_true_of(draft, field.kind, earlier, placement)
+        and not fits(draft, field.kind, earlier, placement, carrier)
+        and obstacle.is_true_of(draft, field.kind, earlier, placement, carrier)
     }
   }
 }
 
 // Each line is the writer's earliest alternative for its field that fits.
-spec fn has_earliest_fits(ad: Ad, fields: [Field], notices: [Notice], cells: Cells) -> Bool {
+spec fn has_earliest_fits(
+  ad: Ad,
+  fields: [Field],
+  carrier: Carrier,
+  notices: [Notice],
+  cells: Cells,
+) -> Bool {
   ad.lines.size <= fields.size and every i, line in ad.lines {
     line.kind == fields[i].kind
       and fields[i].alternatives.get(line.passed_over.size) is some(alternative)
       and line.wording.is_drafted_from(alternative, notices, cells)
-      and fits(:ready(line.wording), line.kind, ad.lines[..i], ad.placement)
-      and rules_out(line.passed_over, fields[i], ad.lines[..i], ad.placement, notices, cells)
+      and fits(:ready(line.wording), line.kind, ad.lines[..i], ad.placement, carrier)
+      and rules_out(
+        line.passed_over,
+        fields[i],
+        ad.lines[..i],
+        ad.placement,
+        carrier,
+        notices,
+        cells,
+      )
   }
 }
 
@@ -200,33 +234,39 @@ spec fn is_right(
   outcome: Outcome,
   fields: [Field],
   placement: Placement,
+  place: SmallPrintPlace,
   notices: [Notice],
   cells: Cells,
 ) -> Bool {
   opaque
-  match outcome {
-    :complete(ad) => ad.placement == placement
-      and has_earliest_fits(ad, fields, notices, cells)
-      and ad.lines.size == fields.size
-      and ad.small_print == small_print_of(ad.lines)
-    :withheld(ad, obstacles) => ad.placement == placement
-      and has_earliest_fits(ad, fields, notices, cells)
-      and fields.get(ad.lines.size) is some(stuck)
-      and obstacles.size == stuck.alternatives.size
-      and rules_out(obstacles, stuck, ad.lines, placement, notices, cells)
+  any carrier: Carrier {
+    is_carrier_of(carrier, fields, place, notices, cells) and match outcome {
+      :complete(ad) => ad.placement == placement
+        and ad.small_print_place == place
+        and has_earliest_fits(ad, fields, carrier, notices, cells)
+        and ad.lines.size == fields.size
+        and ad.small_print == small_print_of(ad.lines)
+      :withheld(ad, obstacles) => ad.placement == placement
+        and ad.small_print_place == place
+        and has_earliest_fits(ad, fields, carrier, notices, cells)
+        and fields.get(ad.lines.size) is some(stuck)
+        and obstacles.size == stuck.alternatives.size
+        and rules_out(obstacles, stuck, ad.lines, placement, carrier, notices, cells)
+    }
   }
 }
 
 // Returns an outcome for each of the ad's placements, and adds the phrases that it finds to `used`.
 fn outcomes(
   ad_copy: AdCopy,
+  place: SmallPrintPlace,
   notices: [Notice],
   cells: Cells,
   edit used: Set<Template>,
 ) -> List<Outcome> {
   claim result.size == ad_copy.placements.size
   claim every at, outcome in result {
-    is_right(outcome, ad_copy.fields, ad_copy.placements[at], notices, cells)
+    is_right(outcome, ad_copy.fields, ad_copy.placements[at], place, notices, cells)
   }
 
   claim every phrase: Template {
@@ -243,8 +283,8 @@ fn outcomes(
   })
 
   ad_copy.placements.map(placement => {
-    outcome = ad.compose(fields, placement)
-    proof composed_ad_is_right(fields, ad_copy.fields, placement, notices, cells)
+    outcome = ad.compose(fields, placement, place)
+    proof composed_ad_is_right(fields, ad_copy.fields, placement, place, notices, cells)
     outcome
   })
 }

@@ -78,6 +78,13 @@ pub fn Placement.joined_length(self, texts: [Finished]) -> Int {
   if texts.is_empty() { 0 } else { texts.sum(text => @length(text)) + texts.size - 1 }
 }
 
+// The length of a description that ends with this small print.
+pub fn Placement.length_with(self, text: Finished, small_print: [Finished]) -> Int {
+  claim result == @counted_joined([text] + small_print)
+
+  @length(text) + if small_print.is_empty() { 0 } else { 1 + @joined_length(small_print) }
+}
+
 fn is_wide(c: Char) -> Bool { unicode.char_width(c) == 2 or is_wide_mark(c) }
 
 // Unicode lists these marks as wide, but `char_width` gives the room that they take, which is none.

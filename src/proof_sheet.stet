@@ -86,7 +86,8 @@ fn describe_lines(ad_copy: AdCopy, listing: Listing, ad: Ad) -> Text {
         + range_list(0, at).flat_map(i => chosen_line(ad_copy.fields, ad, i))
 
     spec before = text
-    text.add("  {label(ad_copy.fields, at)}: {line.wording.text}\n")
+    exported = ad.exported_text(line, field_number(ad_copy.fields, at))
+    text.add("  {label(ad_copy.fields, at)}: {exported}\n")
     text.add(describe_obstacles(ad_copy.fields[at], line.passed_over, ad.placement))
     prove text.bytes == before.bytes + chosen_line(ad_copy.fields, ad, at)
   }
@@ -94,12 +95,16 @@ fn describe_lines(ad_copy: AdCopy, listing: Listing, ad: Ad) -> Text {
   text
 }
 
-// The heading of this field's column in the upload table.
+// The heading of this field's column in the standard layout.
 fn label(fields: [Field], at: Int) -> Text {
   claim result.bytes == column_name(fields, at)
 
+  fields[at].kind.heading(field_number(fields, at))
+}
+
+fn field_number(fields: [Field], at: Int) -> Int {
   kind = fields[at].kind
-  kind.heading(fields[..=at].count(field => field.kind == kind))
+  fields[..=at].count(field => field.kind == kind)
 }
 
 fn describe_obstacles(field: Field, obstacles: [Obstacle], placement: Placement) -> Text {
@@ -123,6 +128,12 @@ fn describe_obstacles(field: Field, obstacles: [Obstacle], placement: Placement)
         text,
         "the small print would come to {length}, and the limit is {placement.small_print}",
       )
+      :description_overflows(text, length) => not_carried(
+        text,
+        "together they'd come to {length}, and the limit is {placement.description}",
+      )
+      :no_description_fits(text) => not_carried(text, "none of its wordings would fit")
+      :no_description(text) => not_carried(text, "the ad has no description")
     })
 
     prove lines.bytes == before.bytes + rejection_line(field, obstacles, at, placement)
@@ -132,4 +143,9 @@ fn describe_obstacles(field: Field, obstacles: [Obstacle], placement: Placement)
 }
 
 fn rejection(wording: Str, reason: Str) -> Text { "    not \"{wording}\": {reason}\n" }
+
+fn not_carried(wording: Str, reason: Str) -> Text {
+  rejection(wording, "Description 1 couldn't carry the small print: {reason}")
+}
+
 fn describe_slot(unfilled: Unfilled) -> Text { "\{{unfilled.slot}} {unfilled.flaw.phrase}" }

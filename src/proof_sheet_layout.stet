@@ -80,7 +80,9 @@ spec fn chosen_line(fields: [Field], ad: Ad, at: Int) -> [u8] {
   line = ad.lines.get(at) else return []
   "  ".bytes
     + column_name(fields, at)
-    + ": {line.wording.text}\n".bytes
+    + ": ".bytes
+    + ad.exported(line, fields[..at].count(other => other.kind == field.kind) + 1)
+    + "\n".bytes
     + rejections(field, line.passed_over, ad.placement)
 }
 
@@ -103,12 +105,15 @@ spec fn rejection_line(field: Field, obstacles: [Obstacle], at: Int, placement: 
   shown = match obstacle {
     :unfilled(_) | :unfilled_notice(_, _) => alternative.template.as_written()
     :too_long(text, _) | :repeated_headline(text) | :small_print_too_long(text, _) => text.bytes
+    :description_overflows(text, _) | :no_description_fits(text) | :no_description(text) =>
+      text.bytes
   }
 
   "    not \"".bytes + shown + "\": ".bytes + reason(obstacle, field.kind, placement) + "\n".bytes
 }
 
 spec fn reason(obstacle: Obstacle, kind: FieldKind, placement: Placement) -> [u8] {
+  uncarried = "Description 1 couldn't carry the small print: ".bytes
   match obstacle {
     :unfilled(cell) => "\{{cell.slot}} {cell.flaw.phrase}".bytes
     :unfilled_notice(name, cell) =>
@@ -117,5 +122,9 @@ spec fn reason(obstacle: Obstacle, kind: FieldKind, placement: Placement) -> [u8
     :repeated_headline(_) => "it repeats an earlier headline".bytes
     :small_print_too_long(_, length) =>
       "the small print would come to {length}, and the limit is {placement.small_print}".bytes
+    :description_overflows(_, length) =>
+      uncarried + "together they'd come to {length}, and the limit is {placement.description}".bytes
+    :no_description_fits(_) => uncarried + "none of its wordings would fit".bytes
+    :no_description(_) => uncarried + "the ad has no description".bytes
   }
 }

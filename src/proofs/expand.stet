@@ -12,12 +12,13 @@ proof fn composed_ad_is_right(
   drafted: [Candidates],
   fields: [Field],
   placement: Placement,
+  place: SmallPrintPlace,
   notices: [Notice],
   cells: Cells,
 ) {
   require drafted.size == fields.size
   require every i, field in fields { is_drafted(drafted[i], field, notices, cells) }
-  claim if ad.compose(drafted, placement) returns outcome {
-    is_right(outcome, fields, placement, notices, cells)
+  claim if ad.compose(drafted, placement, place) returns outcome {
+    is_right(outcome, fields, placement, place, notices, cells)
   }
 }
