@@ -76,6 +76,13 @@ pub spec fn first_description(lines: [Line]) -> Line? {
   lines.first_where(line => line.kind == :description)
 }
 
+// Small print that has no column of its own has a description to go in.
+pub spec fn Ad.can_export_small_print(self) -> Bool {
+  @small_print_place == :own_column
+    or @small_print.is_empty()
+    or first_description(@lines) is not none
+}
+
 // What it means for a draft to fit, after the lines that are already chosen.
 pub spec fn fits(
   draft: Draft,
@@ -219,6 +226,7 @@ pub fn compose(fields: [Candidates], placement: Placement, place: SmallPrintPlac
         is_earliest_fit(line, fields[i], ad.lines[..i], placement, holder)
       }
       and ad.small_print == small_print_of(ad.lines)
+      and ad.can_export_small_print()
   }
 
   // An ad is withheld only if choosing in that way leads to a field where nothing fits.

@@ -11,6 +11,8 @@ pub data Field { kind: FieldKind, alternatives: List<Alternative> }
 pub data AdCopy { name: Value, placements: List<Placement>, fields: List<Field> }
 pub data Deck { notices: List<Notice>, ads: List<AdCopy> }
 
+pub fn AdCopy.count(self, kind: FieldKind) -> Size { @fields.count(field => field.kind == kind) }
+
 // An ad that doesn't run there stays, with no placements, so that the warnings and the standard
 // columns still take it into account.
 pub fn Deck.keep_only(edit self, wanted: Placement) {

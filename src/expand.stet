@@ -5,11 +5,12 @@ import ./ad {
   Ad, Candidates, Carrier, Line, Obstacle, Outcome, SmallPrintPlace, fits, small_print_of,
 }
 import ./deck { AdCopy, Deck, Field }
-import ./placement { FieldKind, Placement }
+import ./layout { Column, Layout }
+import ./placement { Placement }
 import ./proof_sheet { Made, ProofSheet }
 import ./tables { Listing }
 import ./template { Cells, Template }
-import ./upload { Column, Upload, ad_row, header_row }
+import ./upload { Upload, ad_row, header_row }
 import ./wording { Draft, Notice, Trigger, finds, is_listed }
 
 // `made` is only for the claims, which tie both outputs to the same list of ads.
@@ -19,7 +20,8 @@ pub type Expansion {
   pub readonly unused: List<Trigger> = [],  // The phrases that found nothing, in the copy's order.
   pub readonly made: ProofOnly<List<Made>> = proof_only([]),
 }
-  claim @upload.text.bytes == header_row(@upload.columns()) + rows(@upload.columns(), @made)
+  claim @upload.text.bytes
+    == header_row(@upload.layout.columns) + rows(@upload.layout.columns, @made)
   claim @proof_sheet.shows(@made)
 
 // A row for each complete ad, and nothing for a withheld one.
@@ -54,13 +56,13 @@ spec fn orders_for_ad(ad_copy: AdCopy, listings: [Listing]) -> [Order] {
   }))
 }
 
-spec fn are_right(ads: [Made], notices: [Notice]) -> Bool {
+spec fn are_right(ads: [Made], layout: Layout, notices: [Notice]) -> Bool {
   every made in ads {
     is_right(
       made.outcome,
       made.ad_copy.fields,
       order_of(made).placement,
-      :own_column,
+      layout.small_print_place(),
       notices,
       made.listing.cells,
     )
@@ -81,15 +83,18 @@ spec fn is_used_in(phrase: Template, ad_copy: AdCopy, cells: Cells) -> Bool {
   }
 }
 
-pub fn all(deck: Deck, listings: [Listing]) -> Expansion {
+pub fn all(deck: Deck, listings: [Listing], layout: Layout) -> Expansion {
+  proved require layout.covers(deck)
+  claim result.upload.layout == layout
+
   // Each ad is made once for each listing and each of its placements, in that order.
   claim identical(result.made.map(made => order_of(made)), orders(deck.ads, listings))
-  claim are_right(result.made, deck.notices)
+  claim are_right(result.made, layout, deck.notices)
   claim result.unused == deck.notices
     .flat_map(notice => notice.triggers)
     .filter(trigger => not is_used(trigger.template, deck.ads, listings))
 
-  var expansion = Expansion { upload: Upload(deck), proof_sheet: ProofSheet() }
+  var expansion = Expansion { upload: Upload(layout), proof_sheet: ProofSheet() }
   var used = Set<Template>()
   for i, ad_copy in deck.ads {
     invariant identical(expansion.made.map(made => order_of(made)), orders(deck.ads[..i], listings))
@@ -126,41 +131,45 @@ fn Expansion.add_each_placement(
   listing: Listing,
   edit used: Set<Template>,
 ) {
-  proved require @upload.has_room_for(ad_copy) and are_right(@made, notices)
+  proved require ad_copy.placements.is_empty() or @upload.layout.has_room_for(ad_copy)
+  proved require are_right(@made, @upload.layout, notices)
   claim identical(
     @made.map(made => order_of(made)),
     (old @made).map(made => order_of(made))
       + ad_copy.placements.map(placement => Order { ad_copy, listing, placement }),
   )
-  claim are_right(@made, notices)
-  claim every kind: FieldKind { @upload.room(kind) == (old @upload).room(kind) }
+  claim are_right(@made, @upload.layout, notices)
+  claim @upload.layout == old @upload.layout
   claim every phrase: Template {
     used.has(phrase)
       == ((old used).has(phrase)
         or (is_listed(phrase, notices) and is_used_in(phrase, ad_copy, listing.cells)))
   }
 
-  for at, outcome in outcomes(ad_copy, :own_column, notices, listing.cells, edit used) {
+  place = @upload.layout.small_print_place()
+  for at, outcome in outcomes(ad_copy, place, notices, listing.cells, edit used) {
     invariant identical(
       @made.map(made => order_of(made)),
       (old @made).map(made => order_of(made))
         + ad_copy.placements[..at].map(placement => Order { ad_copy, listing, placement }),
     )
-    invariant are_right(@made, notices)
-    invariant every kind: FieldKind { @upload.room(kind) == (old @upload).room(kind) }
+    invariant are_right(@made, @upload.layout, notices)
+    invariant @upload.layout == old @upload.layout
 
     @add(ad_copy, listing, outcome)
   }
 }
 
 fn Expansion.add(edit self, ad_copy: AdCopy, listing: Listing, outcome: Outcome) {
-  proved require @upload.has_room_for(ad_copy)
+  proved require @upload.layout.has_room_for(ad_copy)
   proved require if outcome is :complete(ad) {
     ad.lines.map(line => line.kind) == ad_copy.fields.map(field => field.kind)
+      and ad.small_print_place == @upload.layout.small_print_place()
+      and ad.can_export_small_print()
   }
 
   claim identical(@made, old @made + [Made { ad_copy, listing, outcome }])
-  claim every kind: FieldKind { @upload.room(kind) == (old @upload).room(kind) }
+  claim @upload.layout == old @upload.layout
 
   if outcome is :complete(ad) { @upload.add(ad_copy.name, listing, ad) }
   @proof_sheet.add(ad_copy, listing, outcome)
@@ -246,6 +255,7 @@ spec fn is_right(
         and has_earliest_fits(ad, fields, carrier, notices, cells)
         and ad.lines.size == fields.size
         and ad.small_print == small_print_of(ad.lines)
+        and ad.can_export_small_print()
       :withheld(ad, obstacles) => ad.placement == placement
         and ad.small_print_place == place
         and has_earliest_fits(ad, fields, carrier, notices, cells)

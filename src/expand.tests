@@ -93,7 +93,8 @@ fn Campaign.run(self) -> (Text, Text) {
 
   client = tables.parse_client_data(data_text)
   placements = tables.parse_placements(limits_text)
-  expansion = all(deck.parse(copy_text, client.columns, placements), client.listings)
+  copy_deck = deck.parse(copy_text, client.columns, placements)
+  expansion = all(copy_deck, client.listings, layout.standard(copy_deck))
   (expansion.upload.text, expansion.proof_sheet.written().utf8_lossy())
 }
 

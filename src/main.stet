@@ -6,6 +6,7 @@ import io
 import system
 import ./deck
 import ./expand { Expansion }
+import ./layout
 import ./mistake { Mistake }
 import ./tables
 import ./wording { Trigger }
@@ -79,7 +80,7 @@ fn run(options: Options) -> u8 {
   folder = options.out.path()
   for input in [options.deck, options.data, options.limits] { refuse_to_overwrite(input, folder) }
 
-  expansion = expand.all(copy_deck, client.listings)
+  expansion = expand.all(copy_deck, client.listings, layout.standard(copy_deck))
   save(folder, expansion) catch e { fail Failure.write_failed("{e.unquoted()}") }
   for trigger in expansion.unused { warn_of_unused(options.deck, trigger) }
   Console.print(expansion.proof_sheet.summary())

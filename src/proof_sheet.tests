@@ -1,11 +1,13 @@
 import ./deck
 import ./expand
+import ./layout
 import ./tables
 
 fn proof_for(copy_text: Str, rows: Str) -> Text {
   client = tables.parse_client_data("town,product,price\n{rows}")
   limits = tables.parse_placements("placement,headline,description,small print,wide\nfeed,8,20,9,2")
-  expansion = expand.all(deck.parse(copy_text, client.columns, limits), client.listings)
+  copy_deck = deck.parse(copy_text, client.columns, limits)
+  expansion = expand.all(copy_deck, client.listings, layout.standard(copy_deck))
   expansion.proof_sheet.written().utf8_lossy()
 }
 

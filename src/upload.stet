@@ -1,55 +1,32 @@
 // The upload table: CSV with every cell in quotes, and a row for each ad.
 import ./ad { Ad }
-import ./deck { AdCopy, Deck }
+import ./layout { Column, Content, Layout, Part }
 import ./placement { FieldKind }
 import ./tables { Listing }
 
-// There are as many headline and description columns as any ad in the deck needs.
-pub type Upload { headlines: Size, descriptions: Size, pub readonly text: Text }
+pub type Upload { pub readonly layout: Layout, pub readonly text: Text }
 
-// The claims describe the header and every row from one list of columns.
-pub spec type Column =
-  | name
-  | placement
-  | town
-  | product
-  | field(FieldKind, number: Int)
-  | small_print
-
-pub spec fn Upload.columns(self) -> [Column] {
-  [Column.name, :placement, :town, :product]
-    + range_list(0, @headlines).map(i => Column.field(:headline, i + 1))
-    + range_list(0, @descriptions).map(i => Column.field(:description, i + 1))
-    + [Column.small_print]
-}
-
-spec fn heading(column: Column) -> [u8] {
-  match column {
-    :name => "Ad".bytes
-    :placement => "Placement".bytes
-    :town => "Town".bytes
-    :product => "Product".bytes
-    :field(:headline, number) => "Headline ".bytes + signed_decimal(number)
-    :field(:description, number) => "Description ".bytes + signed_decimal(number)
-    :small_print => "Small print".bytes
+spec fn cell_bytes(content: Content, name: Str, listing: Listing, ad: Ad) -> [u8] {
+  match content {
+    :text(parts) => parts.flat_map(part => part_bytes(part, name, listing, ad))
+    :line(kind, number) => numbered_line(ad, kind, number)
+    :small_print => ad.small_print.map(text => text.bytes).join(" ")
   }
 }
 
-spec fn content(column: Column, name: Str, listing: Listing, ad: Ad) -> [u8] {
-  match column {
-    :name => name.bytes
+spec fn part_bytes(part: Part, name: Str, listing: Listing, ad: Ad) -> [u8] {
+  match part {
+    :ad => name.bytes
     :placement => ad.placement.name.bytes
     :town => listing.town.bytes
     :product => listing.product.bytes
-    :field(kind, number) => numbered_line(ad, kind, number)
-    :small_print => ad.small_print.map(text => text.bytes).join(" ")
   }
 }
 
 // Such as the ad's second headline. It's blank if the ad has fewer.
 spec fn numbered_line(ad: Ad, kind: FieldKind, number: Int) -> [u8] {
   line = ad.lines.filter(line => line.kind == kind).get(number - 1) else return []
-  line.wording.text.bytes
+  ad.exported(line, number)
 }
 
 spec fn as_csv(cells: [[u8]]) -> [u8] {
@@ -57,97 +34,93 @@ spec fn as_csv(cells: [[u8]]) -> [u8] {
   cells.map(cell => `"`.bytes + cell.replace(`"`, `""`) + `"`.bytes).join(",") + "\r\n".bytes
 }
 
-pub spec fn header_row(columns: [Column]) -> [u8] { as_csv(columns.map(column => heading(column))) }
+pub spec fn header_row(columns: [Column]) -> [u8] {
+  as_csv(columns.map(column => column.heading.bytes))
+}
 
 pub spec fn ad_row(columns: [Column], name: Str, listing: Listing, ad: Ad) -> [u8] {
   opaque
-  as_csv(columns.map(column => content(column, name, listing, ad)))
+  as_csv(columns.map(column => cell_bytes(column.content, name, listing, ad)))
 }
 
-pub spec fn Upload.room(self, kind: FieldKind) -> Int {
-  if kind == :headline { @headlines } else { @descriptions }
-}
+pub fn Upload.new(take layout: Layout) -> Upload {
+  claim result.layout == layout and result.text.bytes == header_row(layout.columns)
 
-pub spec fn Upload.has_room_for(self, ad_copy: AdCopy) -> Bool {
-  every kind: FieldKind {
-    ad_copy.fields.count(field => field.kind == kind) <= @room(kind)
-  }
-}
-
-pub fn Upload.new(deck: Deck) -> Upload {
-  claim result.text.bytes == header_row(result.columns())
-  claim every ad_copy in deck.ads { result.has_room_for(ad_copy) }
-
-  headlines = columns_needed(deck, :headline)
-  descriptions = columns_needed(deck, :description)
-  var header: List<Text> = ["Ad", "Placement", "Town", "Product"]
-  header.append(headings(:headline, headlines))
-  header.append(headings(:description, descriptions))
-  header.push("Small print")
-
-  upload = Upload { headlines, descriptions, text: quoted_row(header) }
-  prove header.map(cell => cell.bytes) == upload.columns().map(column => heading(column))
-  upload
-}
-
-fn headings(kind: FieldKind, columns: Size) -> List<Text> {
-  claim result.size == columns
-  claim every i, text in result { text.bytes == heading(:field(kind, i + 1)) }
-
-  List.filled_by(columns, i => kind.heading(i + 1))
-}
-
-fn columns_needed(deck: Deck, kind: FieldKind) -> Size {
-  deck.ads.map(ad_copy => ad_copy.fields.count(field => field.kind == kind)).max() else 0
+  text = quoted_row(layout.columns.map(column => column.heading))
+  Upload { layout, text }
 }
 
 pub fn Upload.add(edit self, name: Str, listing: Listing, ad: Ad) {
-  // There's a column for every line.
-  proved require every kind: FieldKind { ad.lines.count(line => line.kind == kind) <= @room(kind) }
-  claim @text.bytes == (old @text).bytes + ad_row(@columns(), name, listing, ad)
-  claim @headlines == old @headlines and @descriptions == old @descriptions
+  proved require has_columns_for(@layout, ad)
+  claim @text.bytes == (old @text).bytes + ad_row(@layout.columns, name, listing, ad)
+  claim @layout == old @layout
 
-  labels: List<Text> = [name, ad.placement.name, listing.town, listing.product]
-  cells = labels + @wording_cells(ad)
-  prove cells.map(cell => cell.bytes)
-    == @columns().map(column => content(column, name, listing, ad))
-  @text.add(quoted_row(cells))
+  @text.add(quoted_row(row_cells(@layout, name, listing, ad)))
 }
 
-fn Upload.wording_cells(self, ad: Ad) -> List<Text> {
-  // The cells line up with the header, and each line is whole, in its own column.
-  claim result.size == @headlines + @descriptions + 1
-  claim every i in 0..@headlines { result[i].bytes == numbered_line(ad, :headline, i + 1) }
-  claim every i in 0..@descriptions {
-    result[@headlines + i].bytes == numbered_line(ad, :description, i + 1)
-  }
-
-  claim result[result.size - 1] == ad.small_print.join(" ")
-
-  // No line is left out for want of a column.
-  claim every line in ad.lines { result.has(line.wording.text) }
-
-  var cells = cells_of_kind(ad, :headline, @headlines)
-  cells.append(cells_of_kind(ad, :description, @descriptions))
-  cells.push(ad.small_print.join(" "))
-  cells
+// There's a column for every line, and a place for the small print.
+pub spec fn has_columns_for(layout: Layout, ad: Ad) -> Bool {
+  ad.small_print_place == layout.small_print_place()
+    and ad.can_export_small_print()
+    and every kind: FieldKind {
+      every i in 0..ad.lines.count(line => line.kind == kind) { layout.has(:line(kind, i + 1)) }
+    }
 }
 
-fn cells_of_kind(ad: Ad, kind: FieldKind, columns: Size) -> List<Text> {
-  require ad.lines.count(line => line.kind == kind) <= columns
-  claim result.size == columns
-  claim every i, cell in result { cell.bytes == numbered_line(ad, kind, i + 1) }
+fn row_cells(layout: Layout, name: Str, listing: Listing, ad: Ad) -> List<Text> {
+  proved require has_columns_for(layout, ad)
+  claim result.map(cell => cell.bytes)
+    == layout.columns.map(column => cell_bytes(column.content, name, listing, ad))
+
+  // No line is left out for want of a column, and nor is any small print.
   claim every line in ad.lines {
-    if line.kind == kind { result.has(line.wording.text) }
+    any cell in result { cell.bytes.starts_with(line.wording.text.bytes) }
   }
 
-  var cells = List<Text>()
+  claim ad.small_print.is_empty() or any cell in result {
+    cell.bytes.ends_with(ad.small_print.map(text => text.bytes).join(" "))
+  }
+
+  layout.columns.map(column => cell_text(column.content, name, listing, ad))
+}
+
+fn cell_text(content: Content, name: Str, listing: Listing, ad: Ad) -> Text {
+  claim result.bytes == cell_bytes(content, name, listing, ad)
+
+  match content {
+    :text(parts) => text_cell(parts, name, listing, ad)
+    :line(kind, number) => line_cell(ad, kind, number)
+    :small_print => ad.small_print.join(" ")
+  }
+}
+
+fn text_cell(parts: [Part], name: Str, listing: Listing, ad: Ad) -> Text {
+  claim result.bytes == parts.flat_map(part => part_bytes(part, name, listing, ad))
+
+  var text = ""
+  for part in parts {
+    match part {
+      :ad => text.add(name)
+      :placement => text.add(ad.placement.name)
+      :town => text.add(listing.town)
+      :product => text.add(listing.product)
+    }
+  }
+
+  text
+}
+
+fn line_cell(ad: Ad, kind: FieldKind, number: Int) -> Text {
+  claim result.bytes == numbered_line(ad, kind, number)
+
+  var seen = 0
   for line in ad.lines {
-    if line.kind == kind { cells.push(line.wording.text) }
+    if line.kind != kind { continue }
+    seen += 1
+    if seen == number { return ad.exported_text(line, number) }
   }
 
-  cells.grow_to(columns, "")
-  cells
+  ""
 }
 
 // The csv library's writer quotes only the cells that need it.

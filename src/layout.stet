@@ -1,0 +1,88 @@
+// Which columns the upload table has, and what goes in each.
+import ./ad { SmallPrintPlace }
+import ./deck { AdCopy, Deck }
+import ./placement { FieldKind }
+
+pub type Part = ad | placement | town | product
+
+// Any content but `text` is a copy slot. A line's `number` counts those of its kind from 1.
+pub type Content = text(List<Part>) | line(FieldKind, number: Int) | small_print
+
+pub data Column { heading: Text, content: Content }
+
+pub type Layout { pub readonly columns: List<Column> }
+  // No copy slot is used twice.
+  claim every i, later in @columns {
+    every j in 0..i {
+      later.content is :text(_) or @columns[j].content != later.content
+    }
+  }
+
+pub fn Layout.has(self, content: Content) -> Bool {
+  @columns.any(column => column.content == content)
+}
+
+pub fn Layout.small_print_place(self) -> SmallPrintPlace {
+  if @has(:small_print) { :own_column } else { :in_description }
+}
+
+// There's a column for each of the ad's headlines and descriptions.
+pub spec fn Layout.has_room_for(self, ad_copy: AdCopy) -> Bool {
+  every kind: FieldKind {
+    every i in 0..ad_copy.count(kind) { @has(:line(kind, i + 1)) }
+  }
+}
+
+// The run makes no ad that has no placement, so that one needs no columns.
+pub spec fn Layout.covers(self, deck: Deck) -> Bool {
+  every ad_copy in deck.ads { ad_copy.placements.is_empty() or @has_room_for(ad_copy) }
+}
+
+// There are as many headline and description columns as any ad in the deck needs.
+pub fn standard(deck: Deck) -> Layout {
+  spec headlines = columns_needed(deck, :headline)
+  spec descriptions = columns_needed(deck, :description)
+  claim result.columns.size == 4 + headlines + descriptions + 1
+  claim result.columns[0] == Column { heading: "Ad", content: :text([:ad]) }
+  claim result.columns[1] == Column { heading: "Placement", content: :text([:placement]) }
+  claim result.columns[2] == Column { heading: "Town", content: :text([:town]) }
+  claim result.columns[3] == Column { heading: "Product", content: :text([:product]) }
+  claim every i in 0..headlines { is_line_column(result.columns[4 + i], :headline, i + 1) }
+  claim every i in 0..descriptions {
+    is_line_column(result.columns[4 + headlines + i], :description, i + 1)
+  }
+
+  claim result.columns.last() == Column { heading: "Small print", content: :small_print }
+  claim result.covers(deck)
+
+  var columns: List<Column> = [
+    Column { heading: "Ad", content: :text([:ad]) },
+    Column { heading: "Placement", content: :text([:placement]) },
+    Column { heading: "Town", content: :text([:town]) },
+    Column { heading: "Product", content: :text([:product]) },
+  ]
+
+  columns.append(line_columns(:headline, columns_needed(deck, :headline)))
+  columns.append(line_columns(:description, columns_needed(deck, :description)))
+  columns.push(Column { heading: "Small print", content: :small_print })
+  Layout { columns }
+}
+
+spec fn is_line_column(column: Column, kind: FieldKind, number: Int) -> Bool {
+  title = if kind == :headline { "Headline ".bytes } else { "Description ".bytes }
+  column.heading.bytes == title + signed_decimal(number)
+    and column.content is :line(its_kind, its_number)
+    and its_kind == kind
+    and its_number == number
+}
+
+fn line_columns(kind: FieldKind, count: Size) -> List<Column> {
+  claim result.size == count
+  claim every i, column in result { is_line_column(column, kind, i + 1) }
+
+  List.filled_by(count, i => Column { heading: kind.heading(i + 1), content: :line(kind, i + 1) })
+}
+
+fn columns_needed(deck: Deck, kind: FieldKind) -> Size {
+  deck.ads.map(ad_copy => ad_copy.count(kind)).max() else 0
+}
