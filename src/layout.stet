@@ -1,9 +1,13 @@
 // Which columns the upload table has, and what goes in each.
+import unicode
 import ./ad { SmallPrintPlace }
 import ./deck { AdCopy, Deck }
+import ./mistake { Mistake }
 import ./placement { FieldKind }
+import ./sheet
+import ./template { Finished, Piece }
 
-pub type Part = ad | placement | town | product
+pub type Part = words(Finished) | cell(slot: Text) | ad | placement | town | product
 
 // Any content but `text` is a copy slot. A line's `number` counts those of its kind from 1.
 pub type Content = text(List<Part>) | line(FieldKind, number: Int) | small_print
@@ -85,4 +89,80 @@ fn line_columns(kind: FieldKind, count: Size) -> List<Column> {
 
 fn columns_needed(deck: Deck, kind: FieldKind) -> Size {
   deck.ads.map(ad_copy => ad_copy.count(kind)).max() else 0
+}
+
+// `data_columns` are those of the client's data, which slots may name.
+pub fn parse(text: Str, data_columns: [Text], deck: Deck) -> Layout {
+  claim if succeeds { result.covers(deck) }
+
+  parsed = sheet.parse(text, ["heading", "value"])
+  var layout = Layout { columns: [] }, headings = Set<Text>()
+  for row in parsed.rows {
+    line = row.line
+    heading = template.read_value(parsed.cell(row, "heading")) catch flaw {
+      fail Mistake { line, message: "the heading {flaw.phrase}" }
+    }
+
+    if not headings.add(unicode.name_key(heading)) {
+      fail Mistake { line, message: "there's already a column headed \"{heading}\"" }
+    }
+
+    value = parsed.cell(row, "value")
+    content = read_content(value, data_columns, line)
+    if content is not :text(_) and layout.has(content) {
+      fail Mistake { line, message: "there's already a column for {value}" }
+    }
+
+    layout.columns.push(Column { heading, content })
+  }
+
+  for ad_copy in deck.ads {
+    if not ad_copy.placements.is_empty() { layout.check_room_for(ad_copy) }
+  }
+
+  layout
+}
+
+fn Layout.check_room_for(self, ad_copy: AdCopy) {
+  claim succeeds == @has_room_for(ad_copy)
+
+  for kind in FieldKind.all {
+    for i in 0..ad_copy.count(kind) {
+      if @has(:line(kind, i + 1)) { continue }
+      fail Mistake {
+        line: 1,
+        message: "the ad \"{ad_copy.name}\" needs a column for \{{kind.name} {i + 1}}",
+      }
+    }
+  }
+}
+
+fn read_content(value: Str, data_columns: [Text], line: Int) -> Content {
+  if template.is_invisible(value) { return :text([]) }
+  written = template.parse_with(
+    value,
+    line,
+    slot => slot is "ad" | "placement" or copy_slot(slot) is not none or data_columns.has(slot),
+  )
+
+  if written.pieces is [:slot(slot)] and copy_slot(slot) is some(content) { return content }
+  :text(written.pieces.map(piece => read_part(piece, line)))
+}
+
+fn read_part(piece: Piece, line: Int) -> Part {
+  match piece {
+    :words(words) => :words(words)
+    :slot("ad") => :ad
+    :slot("placement") => :placement
+    :slot(slot) if copy_slot(slot) is none => :cell(slot)
+    :slot(slot) => fail Mistake { line, message: "\{{slot}} can't share its value with anything" }
+  }
+}
+
+fn copy_slot(slot: Str) -> Content? {
+  if slot == "small print" { return :small_print }
+  (word, some(digits)) = slot.cut(' ') else return none
+  number = try digits.to_int()
+  if number < 1 or digits != "{number}" { return none }
+  :line(try FieldKind.from_name(word), number)
 }

@@ -46,7 +46,7 @@ pub fn read_value(raw: Str) -> Value {
   text
 }
 
-fn is_invisible(text: Str) -> Bool {
+pub fn is_invisible(text: Str) -> Bool {
   text.chars.all(c => c.is_space() or unicode.is_default_ignorable(c))
 }
 
@@ -65,6 +65,11 @@ pub data Unfilled { slot: Text, flaw: Flaw }
 
 // Each slot has to name one of `columns`. `line` is only for reporting a mistake.
 pub fn parse(source: Str, columns: [Text], line: Int) -> Template {
+  parse_with(source, line, slot => columns.has(slot))
+}
+
+// `is_known` is given each slot's name in the form of `unicode.name_key`.
+pub fn parse_with(source: Str, line: Int, is_known: fn(Text) -> Bool) -> Template {
   if is_invisible(source) { fail Mistake { line, message: "the wording is blank" } }
   if source.chars.any(is_control) {
     fail Mistake { line, message: "the wording contains a tab or another control character" }
@@ -83,7 +88,7 @@ pub fn parse(source: Str, columns: [Text], line: Int) -> Template {
       else fail Mistake { line, message: "a slot has no closing brace" }
 
     column = unicode.name_key(name)
-    if not columns.has(column) {
+    if not is_known(column) {
       fail Mistake { line, message: "the data table has no column for \{{name}}" }
     }
 

@@ -16,6 +16,8 @@ spec fn cell_bytes(content: Content, name: Str, listing: Listing, ad: Ad) -> [u8
 
 spec fn part_bytes(part: Part, name: Str, listing: Listing, ad: Ad) -> [u8] {
   match part {
+    :words(words) => words.bytes
+    :cell(slot) => if listing.cells.get(slot) is some(:value(value)) { value.bytes } else { [] }
     :ad => name.bytes
     :placement => ad.placement.name.bytes
     :town => listing.town.bytes
@@ -100,6 +102,11 @@ fn text_cell(parts: [Part], name: Str, listing: Listing, ad: Ad) -> Text {
   var text = ""
   for part in parts {
     match part {
+      :words(words) => text.add(words)
+      :cell(slot) => {
+        some(:value(value)) = listing.cells.get(slot) else panic("the ad should have been withheld")
+        text.add(value)
+      }
       :ad => text.add(name)
       :placement => text.add(ad.placement.name)
       :town => text.add(listing.town)
