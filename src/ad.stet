@@ -57,8 +57,15 @@ pub type Ad {
     }
   }
 
-// A withheld ad has the lines before the field where nothing fit, and that field's obstacles.
-pub type Outcome = complete(Ad) | withheld(Ad, obstacles: List<Obstacle>)
+// A column of the layout, and a slot in it that has no value in some row.
+pub data UnfilledColumn { heading: Text, unfilled: Unfilled }
+
+// A withheld ad has the lines before the field where nothing fit, and that field's obstacles. An ad
+// is also withheld, before any line is chosen, if its row can't fill the layout.
+pub type Outcome =
+  | complete(Ad)
+  | withheld(Ad, obstacles: List<Obstacle>)
+  | unfillable(Placement, columns: List<UnfilledColumn>)
 
 spec fn merged(texts: [Finished], more: [Finished]) -> [Finished] {
   last = more.last() else return texts
@@ -216,6 +223,7 @@ pub fn carrier_of(fields: [Candidates], place: SmallPrintPlace) -> Carrier {
 
 pub fn compose(fields: [Candidates], placement: Placement, place: SmallPrintPlace) -> Outcome {
   spec holder = carrier_of(fields, place)
+  claim result is not :unfillable(_, _)
 
   // Every field is there, with its earliest draft that fits.
   claim if result is :complete(ad) {

@@ -37,11 +37,12 @@ spec fn rows(columns: [Column], ads: [Made]) -> [u8] {
 spec data Order { ad_copy: AdCopy, listing: Listing, placement: Placement }
 
 spec fn order_of(made: Made) -> Order {
-  ad = match made.outcome {
-    :complete(ad) | :withheld(ad, _) => ad
+  placement = match made.outcome {
+    :complete(ad) | :withheld(ad, _) => ad.placement
+    :unfillable(placement, _) => placement
   }
 
-  Order { ad_copy: made.ad_copy, listing: made.listing, placement: ad.placement }
+  Order { ad_copy: made.ad_copy, listing: made.listing, placement }
 }
 
 spec fn orders(ads: [AdCopy], listings: [Listing]) -> [Order] {
@@ -62,7 +63,7 @@ spec fn are_right(ads: [Made], layout: Layout, notices: [Notice]) -> Bool {
       made.outcome,
       made.ad_copy.fields,
       order_of(made).placement,
-      layout.small_print_place(),
+      layout,
       notices,
       made.listing.cells,
     )
@@ -146,8 +147,7 @@ fn Expansion.add_each_placement(
         or (is_listed(phrase, notices) and is_used_in(phrase, ad_copy, listing.cells)))
   }
 
-  place = @upload.layout.small_print_place()
-  for at, outcome in outcomes(ad_copy, place, notices, listing.cells, edit used) {
+  for at, outcome in outcomes(ad_copy, @upload.layout, notices, listing.cells, edit used) {
     invariant identical(
       @made.map(made => order_of(made)),
       (old @made).map(made => order_of(made))
@@ -166,6 +166,7 @@ fn Expansion.add(edit self, ad_copy: AdCopy, listing: Listing, outcome: Outcome)
     ad.lines.map(line => line.kind) == ad_copy.fields.map(field => field.kind)
       and ad.small_print_place == @upload.layout.small_print_place()
       and ad.can_export_small_print()
+      and @upload.layout.can_fill(listing.cells)
   }
 
   claim identical(@made, old @made + [Made { ad_copy, listing, outcome }])
@@ -237,9 +238,31 @@ spec fn has_earliest_fits(
   }
 }
 
+// An ad is withheld over the layout just if a data slot has no value, and for reasons that are
+// true.
+spec fn is_right(
+  outcome: Outcome,
+  fields: [Field],
+  placement: Placement,
+  layout: Layout,
+  notices: [Notice],
+  cells: Cells,
+) -> Bool {
+  opaque
+  if outcome is :unfillable(its_placement, columns) {
+    its_placement == placement
+      and not layout.can_fill(cells)
+      and not columns.is_empty()
+      and every column in columns { layout.lacks(column, cells) }
+  } else {
+    layout.can_fill(cells)
+      and is_composed(outcome, fields, placement, layout.small_print_place(), notices, cells)
+  }
+}
+
 // An ad has a line for every field, and just their small print. It's withheld only if choosing in
 // order leads to a field where none of the writer's alternatives fits.
-spec fn is_right(
+spec fn is_composed(
   outcome: Outcome,
   fields: [Field],
   placement: Placement,
@@ -262,6 +285,7 @@ spec fn is_right(
         and fields.get(ad.lines.size) is some(stuck)
         and obstacles.size == stuck.alternatives.size
         and rules_out(obstacles, stuck, ad.lines, placement, carrier, notices, cells)
+      :unfillable(_, _) => false
     }
   }
 }
@@ -269,14 +293,14 @@ spec fn is_right(
 // Returns an outcome for each of the ad's placements, and adds the phrases that it finds to `used`.
 fn outcomes(
   ad_copy: AdCopy,
-  place: SmallPrintPlace,
+  layout: Layout,
   notices: [Notice],
   cells: Cells,
   edit used: Set<Template>,
 ) -> List<Outcome> {
   claim result.size == ad_copy.placements.size
   claim every at, outcome in result {
-    is_right(outcome, ad_copy.fields, ad_copy.placements[at], place, notices, cells)
+    is_right(outcome, ad_copy.fields, ad_copy.placements[at], layout, notices, cells)
   }
 
   claim every phrase: Template {
@@ -292,6 +316,13 @@ fn outcomes(
     ),
   })
 
+  // This comes after the drafting, since a row that's withheld still counts toward `used`.
+  unfilled = layout.unfilled_columns(cells)
+  if not unfilled.is_empty() {
+    return ad_copy.placements.map(placement => Outcome.unfillable(placement, unfilled))
+  }
+
+  place = layout.small_print_place()
   ad_copy.placements.map(placement => {
     outcome = ad.compose(fields, placement, place)
     proof composed_ad_is_right(fields, ad_copy.fields, placement, place, notices, cells)

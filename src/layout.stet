@@ -1,11 +1,11 @@
 // Which columns the upload table has, and what goes in each.
 import unicode
-import ./ad { SmallPrintPlace }
+import ./ad { SmallPrintPlace, UnfilledColumn }
 import ./deck { AdCopy, Deck }
 import ./mistake { Mistake }
 import ./placement { FieldKind }
 import ./sheet
-import ./template { Finished, Piece }
+import ./template { Cells, Finished, Piece, Unfilled }
 
 pub type Part = words(Finished) | cell(slot: Text) | ad | placement | town | product
 
@@ -42,6 +42,54 @@ pub spec fn Layout.covers(self, deck: Deck) -> Bool {
   every ad_copy in deck.ads { ad_copy.placements.is_empty() or @has_room_for(ad_copy) }
 }
 
+// Each of the layout's data slots has a value in this row.
+pub spec fn Layout.can_fill(self, cells: Cells) -> Bool {
+  every column in @columns { column.content.can_fill(cells) }
+}
+
+pub spec fn Content.can_fill(self, cells: Cells) -> Bool {
+  :text(parts) = self else return true
+  every part in parts {
+    if part is :cell(slot) { cells.get(slot) is some(:value(_)) }
+  }
+}
+
+// A column with this heading has this slot, and its cell has this flaw.
+pub spec fn Layout.lacks(self, lack: UnfilledColumn, cells: Cells) -> Bool {
+  lack.unfilled.is_true_of(cells) and any column in @columns {
+    column.heading == lack.heading
+      and column.content is :text(parts)
+      and any part in parts { part is :cell(slot) and slot == lack.unfilled.slot }
+  }
+}
+
+pub fn Layout.unfilled_columns(self, cells: Cells) -> List<UnfilledColumn> {
+  claim result.is_empty() == @can_fill(cells)
+  claim every lack in result { @lacks(lack, cells) }
+
+  var lacking = List<UnfilledColumn>()
+  for column in @columns {
+    if column.content is :text(parts) and first_unfilled(parts, cells) is some(unfilled) {
+      lacking.push(UnfilledColumn { heading: column.heading, unfilled })
+    }
+  }
+
+  lacking
+}
+
+fn first_unfilled(parts: [Part], cells: Cells) -> Unfilled? {
+  for part in parts {
+    :cell(slot) = part else continue
+    match cells.get(slot) {
+      some(:value(_)) => {}
+      some(:unusable(flaw)) => return Unfilled { slot, flaw }
+      none => return Unfilled { slot, flaw: :missing }
+    }
+  }
+
+  none
+}
+
 // There are as many headline and description columns as any ad in the deck needs.
 pub fn standard(deck: Deck) -> Layout {
   spec headlines = columns_needed(deck, :headline)
@@ -58,6 +106,10 @@ pub fn standard(deck: Deck) -> Layout {
 
   claim result.columns.last() == Column { heading: "Small print", content: :small_print }
   claim result.covers(deck)
+
+  // Without a layout of the writer's own, small print has its column and no row is withheld.
+  claim result.small_print_place() == :own_column
+  claim every cells: Cells { result.can_fill(cells) }
 
   var columns: List<Column> = [
     Column { heading: "Ad", content: :text([:ad]) },

@@ -1,4 +1,4 @@
-// adcopy COPY --data FILE --limits FILE --out FOLDER [--only PLACEMENT]
+// adcopy COPY --data FILE --limits FILE --out FOLDER [--only PLACEMENT] [--layout FILE]
 //
 // This is the only module that uses files.
 import cli
@@ -13,11 +13,12 @@ import ./wording { Trigger }
 
 // Expands ad copy for each town and product, with the first wording that fits each placement.
 data Options {
-  deck: cli.File,    // the tagged copy records
-  data: cli.File,    // the client's CSV table, with a row for each town and product
-  limits: cli.File,  // a CSV table of each placement's length limits
-  out: cli.File,     // the folder for upload.csv and proof.txt
-  only: Text?,       // make just this placement's ads
+  deck: cli.File,     // the tagged copy records
+  data: cli.File,     // the client's CSV table, with a row for each town and product
+  limits: cli.File,   // a CSV table of each placement's length limits
+  out: cli.File,      // the folder for upload.csv and proof.txt
+  only: Text?,        // make just this placement's ads
+  layout: cli.File?,  // a CSV table of upload.csv's columns
 }
 
 Options is cli.Cli {
@@ -77,10 +78,16 @@ fn run(options: Options) -> u8 {
     copy_deck.keep_only(wanted)
   }
 
+  upload_layout = match options.layout {
+    some(file) => load(file, text => layout.parse(text, client.columns, copy_deck))
+    none => layout.standard(copy_deck)
+  }
+
   folder = options.out.path()
   for input in [options.deck, options.data, options.limits] { refuse_to_overwrite(input, folder) }
+  if options.layout is some(input) { refuse_to_overwrite(input, folder) }
 
-  expansion = expand.all(copy_deck, client.listings, layout.standard(copy_deck))
+  expansion = expand.all(copy_deck, client.listings, upload_layout)
   save(folder, expansion) catch e { fail Failure.write_failed("{e.unquoted()}") }
   for trigger in expansion.unused { warn_of_unused(options.deck, trigger) }
   Console.print(expansion.proof_sheet.summary())

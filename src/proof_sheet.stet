@@ -1,7 +1,7 @@
 // The sheet that tells the writer which ads were withheld or needed a fallback, and why.
 part proof_sheet_layout
 
-import ./ad { Ad, Obstacle, Outcome }
+import ./ad { Ad, Obstacle, Outcome, UnfilledColumn }
 import ./deck { AdCopy, Field }
 import ./placement { FieldKind, Placement }
 import ./tables { Listing }
@@ -45,6 +45,8 @@ pub fn ProofSheet.add(edit self, ad_copy: AdCopy, listing: Listing, outcome: Out
       entry.add(describe_obstacles(ad_copy.fields[stuck], obstacles, ad.placement))
       @withheld.add(entry)
     }
+    :unfillable(placement, columns) =>
+      @withheld.add(describe_ad(ad_copy, listing, placement) + describe_columns(columns))
   }
 }
 
@@ -75,14 +77,32 @@ pub fn ProofSheet.written(self) -> List<u8> {
   bytes
 }
 
-fn describe_lines(ad_copy: AdCopy, listing: Listing, ad: Ad) -> Text {
-  claim result.bytes == title(ad_copy, listing, ad) + chosen_lines(ad_copy.fields, ad)
+fn describe_ad(ad_copy: AdCopy, listing: Listing, placement: Placement) -> Text {
+  claim result.bytes == title(ad_copy, listing, placement)
 
-  var text = "{ad_copy.name} / {ad.placement.name} / {listing.town} / {listing.product}"
+  var text = "{ad_copy.name} / {placement.name} / {listing.town} / {listing.product}"
   text.add(" (data line {listing.line})\n")
+  text
+}
+
+fn describe_columns(columns: [UnfilledColumn]) -> Text {
+  claim result.bytes == columns.flat_map(column => unfilled_line(column))
+
+  var lines = ""
+  for column in columns {
+    lines.add("  {column.heading} can't be filled: {describe_slot(column.unfilled)}\n")
+  }
+
+  lines
+}
+
+fn describe_lines(ad_copy: AdCopy, listing: Listing, ad: Ad) -> Text {
+  claim result.bytes == title(ad_copy, listing, ad.placement) + chosen_lines(ad_copy.fields, ad)
+
+  var text = describe_ad(ad_copy, listing, ad.placement)
   for at, line in ad.lines {
     invariant text.bytes
-      == title(ad_copy, listing, ad)
+      == title(ad_copy, listing, ad.placement)
         + range_list(0, at).flat_map(i => chosen_line(ad_copy.fields, ad, i))
 
     spec before = text

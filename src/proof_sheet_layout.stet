@@ -4,7 +4,7 @@ part of proof_sheet
 // What became of one ad, for one row of data and one placement.
 pub spec data Made { ad_copy: AdCopy, listing: Listing, outcome: Outcome }
 
-pub spec fn Made.is_withheld(self) -> Bool { @outcome is :withheld(_, _) }
+pub spec fn Made.is_withheld(self) -> Bool { @outcome is not :complete(_) }
 
 spec fn Made.has_fallback(self) -> Bool {
   @outcome is :complete(ad) and any line in ad.lines { line.passed_over.size > 0 }
@@ -44,10 +44,16 @@ spec fn number_of_ads(count: Int) -> [u8] {
 
 spec fn Made.withheld_entry(self) -> [u8] {
   opaque
+  if @outcome is :unfillable(placement, columns) {
+    return "\n".bytes
+      + title(@ad_copy, @listing, placement)
+      + columns.flat_map(column => unfilled_line(column))
+  }
+
   :withheld(ad, obstacles) = @outcome else return []
   stuck = @ad_copy.fields.get(ad.lines.size) else return []
   "\n".bytes
-    + title(@ad_copy, @listing, ad)
+    + title(@ad_copy, @listing, ad.placement)
     + chosen_lines(@ad_copy.fields, ad)
     + "  ".bytes
     + column_name(@ad_copy.fields, ad.lines.size)
@@ -59,15 +65,20 @@ spec fn Made.fallback_entry(self) -> [u8] {
   opaque
   :complete(ad) = @outcome else return []
   if not @has_fallback() { return [] }
-  lines = "\n".bytes + title(@ad_copy, @listing, ad) + chosen_lines(@ad_copy.fields, ad)
+  lines = "\n".bytes + title(@ad_copy, @listing, ad.placement) + chosen_lines(@ad_copy.fields, ad)
   if ad.small_print.is_empty() { return lines }
   lines + "  Small print: ".bytes + ad.small_print.map(text => text.bytes).join(" ") + "\n".bytes
 }
 
-spec fn title(ad_copy: AdCopy, listing: Listing, ad: Ad) -> [u8] {
+spec fn title(ad_copy: AdCopy, listing: Listing, placement: Placement) -> [u8] {
   opaque
-  "{ad_copy.name} / {ad.placement.name} / {listing.town} / {listing.product}".bytes
+  "{ad_copy.name} / {placement.name} / {listing.town} / {listing.product}".bytes
     + " (data line {listing.line})\n".bytes
+}
+
+spec fn unfilled_line(column: UnfilledColumn) -> [u8] {
+  cell = column.unfilled
+  "  {column.heading} can't be filled: \{{cell.slot}} {cell.flaw.phrase}\n".bytes
 }
 
 spec fn chosen_lines(fields: [Field], ad: Ad) -> [u8] {

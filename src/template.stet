@@ -145,11 +145,15 @@ pub spec fn Template.fills_to(self, cells: Cells, text: Str) -> Bool {
 // The template has this slot, and its cell has this flaw.
 pub spec fn Template.lacks(self, unfilled: Unfilled, cells: Cells) -> Bool {
   (any piece in @pieces { piece is :slot(column) and column == unfilled.slot })
-    and match cells.get(unfilled.slot) {
-      some(:value(_)) => false
-      some(:unusable(flaw)) => flaw == unfilled.flaw
-      none => unfilled.flaw == :missing
-    }
+    and unfilled.is_true_of(cells)
+}
+
+pub spec fn Unfilled.is_true_of(self, cells: Cells) -> Bool {
+  match cells.get(@slot) {
+    some(:value(_)) => false
+    some(:unusable(flaw)) => flaw == @flaw
+    none => @flaw == :missing
+  }
 }
 
 pub fn Template.fill(self, cells: Cells) -> Finished {

@@ -53,7 +53,7 @@ pub fn Upload.new(take layout: Layout) -> Upload {
 }
 
 pub fn Upload.add(edit self, name: Str, listing: Listing, ad: Ad) {
-  proved require has_columns_for(@layout, ad)
+  proved require has_columns_for(@layout, ad) and @layout.can_fill(listing.cells)
   claim @text.bytes == (old @text).bytes + ad_row(@layout.columns, name, listing, ad)
   claim @layout == old @layout
 

@@ -19,6 +19,6 @@ proof fn composed_ad_is_right(
   require drafted.size == fields.size
   require every i, field in fields { is_drafted(drafted[i], field, notices, cells) }
   claim if ad.compose(drafted, placement, place) returns outcome {
-    is_right(outcome, fields, placement, place, notices, cells)
+    is_composed(outcome, fields, placement, place, notices, cells)
   }
 }
