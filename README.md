@@ -9,12 +9,14 @@ wording calls for. It never cuts text.
 
 That prints `8 ads exported, 6 with fallbacks. 0 ads withheld.` and writes two files in tmp/ads.
 
-With `--only PLACEMENT`, just that placement's ads are made and counted. The warnings and the
-standard columns are the same as without it.
+Two options, apart or together, give a table that a platform takes as it is:
+- `--only PLACEMENT` makes and counts just that placement's ads. The warnings and the standard columns
+  are the same as without it.
+- `--layout FILE` gives upload.csv [your own columns](#your-own-columns).
 
 ## What it reads
-All three files are UTF-8. The two tables are CSV with a header row, separated by commas, semicolons
-or tabs. Case doesn't matter in tags or in the names of columns, placements and small print.
+All the files are UTF-8. The tables are CSV with a header row, separated by commas, semicolons or
+tabs. Case doesn't matter in tags or in the names of columns, placements and small print.
 
 **The data** has a row for each town and product. It needs the columns `town` and `product`, and any
 column can fill a slot. A cell has no value if it's blank, or if it's a spreadsheet error: once
@@ -99,9 +101,9 @@ warning changes neither file, nor the summary, nor the exit code. A phrase that 
 gets no warning, even if it misses another.
 
 ## What it writes
-**upload.csv** has a row for each ad, with every cell in quotes. Its columns are Ad, Placement, Town,
-Product, Headline 1 and so on, Description 1 and so on, and Small print. Nothing is escaped for a
-spreadsheet, which may run a cell that starts with = or - as a formula.
+**upload.csv** has a row for each ad, with every cell in quotes. Its standard columns are Ad,
+Placement, Town, Product, Headline 1 and so on, Description 1 and so on, and Small print. Nothing is
+escaped for a spreadsheet, which may run a cell that starts with = or - as a formula.
 
 **proof.txt** lists the withheld ads, and then those that needed a fallback:
 
@@ -120,6 +122,56 @@ spreadsheet, which may run a cell that starts with = or - as a formula.
 Two million ads of a few lines take about 10 seconds and 1.2 GB of memory. Every wording is searched
 for every phrase, so with 50 wordings and 30 phrases, 200,000 ads take about 10 seconds, or 30 if most
 of them have accents.
+
+## Your own columns
+A layout is a table whose rows give upload.csv's columns, in order. This is example/layout.csv:
+
+    heading,value
+    Campaign,{ad} - {placement}
+    Title 1,{headline 1}
+    Title 2,{headline 2}
+    Body,{description 1}
+    Final URL,{url}?src=ads
+    Status,
+
+    tmp/main example/copy.txt --data example/data.csv --limits example/limits.csv --out tmp/ads \
+      --only search --layout example/layout.csv
+
+That writes four rows, such as:
+
+    "spring - search","Oak dining tables near you","Oak dining tables from £1,099","Made to last since 1920. Ends 31 March.","https://alder.example/tables?src=ads",""
+
+A value is text with slots, or blank for an empty column. Brackets are plain text. A slot names, in
+any case, a data column, `{ad}`, `{placement}` or a *copy slot*: `{headline N}`, `{description N}`
+(N from 1) or `{small print}`. These names win over the data's. A copy slot that an ad has nothing for
+is left empty. If a data slot has no value in a row, that row's ads are withheld, and the proof sheet
+gives the heading, the slot and why.
+
+**Don't put an offer in a cell that has no copy slot,** whether typed in the layout or from the data.
+Such a cell isn't searched by `when:`, so the offer would go out without its small print. It has no
+length limit either, and its slots are filled as written, with no escaping for a URL.
+
+These are mistakes, reported with the layout's name and line:
+- a blank heading, or one that's repeated in any case
+- an unknown slot or a stray brace
+- a copy slot that's used twice, or shares its value with anything else
+- no column for a headline or description of an ad that the run covers (given as line 1).
+
+### Small print inside the description
+If the layout has no `{small print}`, all of an ad's small print goes at the end of Description 1,
+after one space. Fields are still chosen in the order they're written, and *fits* also means:
+- Description 1, the space and all the small print so far are together within the description limit.
+  The small print limit still applies too.
+- In any other field, a wording that adds a piece of small print fits only if Description 1 can carry
+  that with the rest. If Description 1 is already chosen, that line must. If it's still to come, at
+  least one of its wordings must then fit, counting any small print of its own. So an offer gives way
+  to its fallback rather than costing you the ad.
+- An ad with no description can carry no small print.
+
+The proof sheet shows Description 1 as exported, and says when it couldn't carry the small print:
+
+    Description 1: Made by hand. Ends 1 May.
+      not "Made by hand in Ely.": Description 1 couldn't carry the small print: together they'd come to 32, and the limit is 31
 
 ## How sure it is
 **Proved,** from the inputs as they were read to the bytes of the two outputs:

@@ -29,3 +29,16 @@ echo '200,000 ads exported, 100,000 with fallbacks. 0 ads withheld.' | diff - su
 test "$(wc -l < ads/upload.csv)" -eq 200001
 test "$(grep -c '"From \$.*only\."' ads/upload.csv)" -eq 100000
 test "$(grep -c '^national / banner / ' ads/proof.txt)" -eq 100000
+
+cat > layout.csv <<'END'
+heading,value
+Campaign,{ad} - {town}
+H1,{headline 1}
+H2,{headline 2}
+Body,{description 1}
+END
+
+"$PROGRAM" copy.txt --data data.csv --limits limits.csv --out ads --only search --layout layout.csv \
+  > summary
+echo '100,000 ads exported, 0 with fallbacks. 0 ads withheld.' | diff - summary
+test "$(grep -c '"From \$[0-9]*","Come and see .*\. In Town [0-9]* only\."' ads/upload.csv)" -eq 100000
