@@ -175,10 +175,14 @@ The proof sheet shows Description 1 as exported, and says when it couldn't carry
 
 ## How sure it is
 **Proved,** from the inputs as they were read to the bytes of the two outputs:
-- Every ad is made once for each data row and each of its placements, in that order.
+- Every ad is made once for each data row and each of its placements, in that order. `--only`
+  takes away the other placements, and changes nothing else in the copy.
 - Each line is the writer's earliest wording for that field that fits, whole, with every slot filled.
-  An ad is withheld only if, after the earlier fields' choices, a field has none that fits.
-- No line, and no ad's small print, is longer than its placement allows.
+  An ad is withheld just if a data slot in the layout has no value in its row or, after the earlier
+  fields' choices, a field has none that fits. With the standard columns, only the second can happen.
+- No line, and no ad's small print, is longer than its placement allows. That includes Description 1
+  with the small print inside it.
+- If no wording fits Description 1, it's never because of small print from an earlier field.
 - An ad has just the small print that its lines call for, whole and filled in. A line calls for it by
   a `[NAME]`, or by a `when:` phrase that the rules above find.
 - A phrase that's in the line letter for letter is always found, unless it starts with a digit
@@ -187,10 +191,13 @@ The proof sheet shows Description 1 as exported, and says when it couldn't carry
 - The phrases picked for a warning are just those that find no wording in any row, in the copy's
   order.
 - No two of an ad's headlines are the same.
-- The table has a row for each ad that wasn't withheld, and no other. Each line has a column, and
-  each cell is in quotes, under its own heading.
+- The table has a row for each ad that wasn't withheld, and no other. Each cell is in quotes, under
+  its own heading, with every slot filled.
+- Whatever the layout, each line has just one column, and the row has all the ad's small print, whole.
+  That's in its own column if there is one, and otherwise at the end of Description 1.
 - The proof sheet has an entry for just the ads that were withheld or needed a fallback. It lists
-  each wording that was passed over, with a reason that's true. Its totals count each ad once.
+  each wording that was passed over, or a column that couldn't be filled, with a reason that's true.
+  It shows each line as exported. Its totals count each ad once.
 
 **Where the proofs stop.** Phrases and headlines are compared after case, form, invisible characters
 and runs of spaces have been evened out, and phrases are also compared without their accents. The
@@ -203,16 +210,19 @@ slot, town or product is filled with a spreadsheet error. That each `[NAME]` nam
 is checked as the copy is read, and again whenever the wording is used.
 
 **Only tested:**
-- Reading the three files, including which cells have no value, and why. Drawn wordings and tables
+- Reading the input files, including which cells have no value, and why. Drawn wordings and tables
   have to read back as they were typed.
+- What each slot in a layout names, the messages for its mistakes, and finding the `--only` placement
+  by its name.
+- That the proof sheet lists every column that a row can't fill, if there are several.
 - Evening out case and form, which is tried on every character but the Turkish ı, and telling where
   one number ends and the next begins.
 - Taking off accents and reading ı as i, which is tried on every letter and mark.
 - Printing the warnings: their words, their line numbers, and that only a run that wrote both files
   gives any.
 - Which characters are wide, by examples.
-- The order of one line's pieces of small print, that the table has no spare columns, and that a CSV
-  reader gets its cells back.
+- The order of one line's pieces of small print, that the standard columns have none to spare, and
+  that a CSV reader gets its cells back.
 - Exit codes, and saving the two files, through crashes and simultaneous runs.
 - That the steps work together. Both outputs are compared, byte for byte, with a plain model's, for
-  drawn campaigns of several ads, rows and placements.
+  drawn campaigns of several ads, rows and placements, with and without the two options.

@@ -68,6 +68,8 @@ pub type Outcome =
   | unfillable(Placement, columns: List<UnfilledColumn>)
 
 spec fn merged(texts: [Finished], more: [Finished]) -> [Finished] {
+  claim if (every text in more { texts.has(text) }) { result == texts }
+
   last = more.last() else return texts
   before = merged(texts, more[..more.size - 1])
   if before.has(last) { before } else { before + [last] }
@@ -130,6 +132,10 @@ spec fn is_carried(
 
 // The draft would fit as Description 1, with this small print and any of its own.
 spec fn could_carry(draft: Draft, small_print: [Finished], placement: Placement) -> Bool {
+  claim if result and draft is :ready(ready) {
+    placement.counted(ready.text) <= placement.description
+  }
+
   :ready(wording) = draft else return false
   all = merged(small_print, wording.small_print)
   placement.counted_joined(all) <= placement.small_print
@@ -222,7 +228,7 @@ pub fn carrier_of(fields: [Candidates], place: SmallPrintPlace) -> Carrier {
 }
 
 pub fn compose(fields: [Candidates], placement: Placement, place: SmallPrintPlace) -> Outcome {
-  spec holder = carrier_of(fields, place)
+  spec its_carrier = carrier_of(fields, place)
   claim result is not :unfillable(_, _)
 
   // Every field is there, with its earliest draft that fits.
@@ -231,7 +237,7 @@ pub fn compose(fields: [Candidates], placement: Placement, place: SmallPrintPlac
       and ad.small_print_place == place
       and ad.lines.size == fields.size
       and every i, line in ad.lines {
-        is_earliest_fit(line, fields[i], ad.lines[..i], placement, holder)
+        is_earliest_fit(line, fields[i], ad.lines[..i], placement, its_carrier)
       }
       and ad.small_print == small_print_of(ad.lines)
       and ad.can_export_small_print()
@@ -243,22 +249,48 @@ pub fn compose(fields: [Candidates], placement: Placement, place: SmallPrintPlac
       and ad.small_print_place == place
       and ad.lines.size < fields.size
       and obstacles.size == fields[ad.lines.size].drafts.size
-      and explains(obstacles, fields[ad.lines.size], ad.lines, placement, holder)
+      and explains(obstacles, fields[ad.lines.size], ad.lines, placement, its_carrier)
       and every i, line in ad.lines {
-        is_earliest_fit(line, fields[i], ad.lines[..i], placement, holder)
+        is_earliest_fit(line, fields[i], ad.lines[..i], placement, its_carrier)
       }
       and every draft in fields[ad.lines.size].drafts {
-        not fits(draft, fields[ad.lines.size].kind, ad.lines, placement, holder)
+        not fits(draft, fields[ad.lines.size].kind, ad.lines, placement, its_carrier)
       }
+  }
+
+  // Small print that the earlier fields added is never why Description 1 has no wording.
+  claim if result is :withheld(ad, _) and place == :in_description {
+    if fields[ad.lines.size].kind == :description and first_description(ad.lines) is none {
+      ad.small_print.is_empty()
+    }
   }
 
   carrier = carrier_of(fields, place)
   var ad = Ad { placement, small_print_place: place }
-  for field in fields {
+  for at, field in fields {
+    invariant ad.lines.size == at and ad.leaves_room(carrier)
+    invariant every i, line in ad.lines { line.kind == fields[i].kind }
+
+    prove if field.kind == :description and first_description(ad.lines) is none {
+      fields.find_where(other => other.kind == :description) == at and every draft in field.drafts {
+        if could_carry(draft, ad.small_print, placement) {
+          fits(draft, :description, ad.lines, placement, carrier)
+        }
+      }
+    }
+
     if ad.add_earliest_fit(field, carrier) is some(obstacles) { return :withheld(ad, obstacles) }
   }
 
   :complete(ad)
+}
+
+// If Description 1 is still to come, one of its drafts can carry the small print so far.
+spec fn Ad.leaves_room(self, carrier: Carrier) -> Bool {
+  :description(drafts) = carrier else return true
+  @small_print.is_empty()
+    or first_description(@lines) is not none
+    or any draft in drafts { could_carry(draft, @small_print, @placement) }
 }
 
 // If no draft fits, this adds nothing, and returns the obstacle to each.
@@ -267,6 +299,7 @@ fn Ad.add_earliest_fit(edit self, field: Candidates, carrier: Carrier) -> List<O
   proved require (carrier is :own_column) == (@small_print_place == :own_column)
   claim @small_print == small_print_of(@lines) and @placement == old @placement
   claim @small_print_place == old @small_print_place
+  claim if (old self).leaves_room(carrier) { @leaves_room(carrier) }
   claim if result is none {
     @lines.size == (old @lines).size + 1
       and @lines[..@lines.size - 1] == old @lines
@@ -281,7 +314,12 @@ fn Ad.add_earliest_fit(edit self, field: Candidates, carrier: Carrier) -> List<O
   }
 
   var passed_over = List<Obstacle>()
-  for draft in field.drafts {
+  for at, draft in field.drafts {
+    invariant passed_over.size == at and explains(passed_over, field, @lines, @placement, carrier)
+    invariant every i in 0..at {
+      not fits(field.drafts[i], field.kind, @lines, @placement, carrier)
+    }
+
     (wording, small_print) = @admit(draft, field.kind, carrier) catch obstacle {
       passed_over.push(obstacle)
       continue
@@ -298,6 +336,17 @@ fn Ad.add_earliest_fit(edit self, field: Candidates, carrier: Carrier) -> List<O
 // Returns the draft's wording and all the small print that the ad would then have, or fails with
 // the obstacle.
 fn Ad.admit(self, draft: Draft, kind: FieldKind, carrier: Carrier) -> (Wording, List<Finished>) {
+  proved require @small_print == small_print_of(@lines)
+  proved require (carrier is :own_column) == (@small_print_place == :own_column)
+  claim succeeds == fits(draft, kind, @lines, @placement, carrier)
+  claim if fails obstacle {
+    obstacle.is_true_of(draft, kind, @lines, @placement, carrier)
+  }
+
+  claim if succeeds {
+    draft == :ready(result.0) and result.1 == merged(@small_print, result.0.small_print)
+  }
+
   wording = match draft {
     :ready(wording) => wording
     :unfilled(unfilled) => fail Obstacle.unfilled(unfilled)
@@ -362,8 +411,11 @@ fn merge(texts: [Finished], more: [Finished]) -> List<Finished> {
 
 // What's exported for the line, where `number` counts the ad's lines of that kind from 1.
 pub spec fn Ad.exported(self, line: Line, number: Int) -> [u8] {
-  if @small_print_place == :in_description and line.kind == :description and number == 1 {
-    ([line.wording.text] + @small_print).map(text => text.bytes).join(" ")
+  if @small_print_place == :in_description
+      and line.kind == :description
+      and number == 1
+      and not @small_print.is_empty() {
+    line.wording.text.bytes + " ".bytes + @small_print.map(text => text.bytes).join(" ")
   } else {
     line.wording.text.bytes
   }
@@ -371,10 +423,17 @@ pub spec fn Ad.exported(self, line: Line, number: Int) -> [u8] {
 
 pub fn Ad.exported_text(self, line: Line, number: Int) -> Text {
   claim result.bytes == @exported(line, number)
-
-  if @small_print_place == :in_description and line.kind == :description and number == 1 {
-    ([line.wording.text] + @small_print).join(" ")
-  } else {
-    line.wording.text
+  claim if @lines.filter(other => other.kind == line.kind).get(number - 1) == line {
+    @placement.counted(result) <= @placement.limit(line.kind)
   }
+
+  is_carrier = @small_print_place == :in_description and line.kind == :description and number == 1
+  if not is_carrier or @small_print.is_empty() { return line.wording.text }
+  small_print = @small_print.join(" ")
+  text = "{line.wording.text} {small_print}"
+  proof placement.joined_text_is_counted(@placement, @small_print, small_print)
+  prove text.char_list() == line.wording.text.char_list() + [' '] + small_print.char_list()
+  prove @placement.counted(text) == @placement.counted_joined([line.wording.text] + @small_print)
+  prove @lines.filter(other => other.kind == line.kind).get(0) == first_description(@lines)
+  text
 }

@@ -121,6 +121,11 @@ pub fn all(deck: Deck, listings: [Listing], layout: Layout) -> Expansion {
   }
 
   triggers = deck.notices.flat_map(notice => notice.triggers)
+  prove every trigger in triggers { is_listed(trigger.template, deck.notices) }
+  prove every trigger in triggers {
+    used.has(trigger.template) == is_used(trigger.template, deck.ads, listings)
+  }
+
   expansion.unused = triggers.filter(trigger => not used.has(trigger.template))
   expansion
 }
@@ -309,12 +314,7 @@ fn outcomes(
         or (is_listed(phrase, notices) and is_used_in(phrase, ad_copy, cells)))
   }
 
-  fields = ad_copy.fields.map(field => Candidates {
-    kind: field.kind,
-    drafts: field.alternatives.map(
-      alternative => wording.draft(alternative, notices, cells, edit used)
-    ),
-  })
+  fields = draft_fields(ad_copy, notices, cells, edit used)
 
   // This comes after the drafting, since a row that's withheld still counts toward `used`.
   unfilled = layout.unfilled_columns(cells)
@@ -327,5 +327,27 @@ fn outcomes(
     outcome = ad.compose(fields, placement, place)
     proof composed_ad_is_right(fields, ad_copy.fields, placement, place, notices, cells)
     outcome
+  })
+}
+
+fn draft_fields(
+  ad_copy: AdCopy,
+  notices: [Notice],
+  cells: Cells,
+  edit used: Set<Template>,
+) -> List<Candidates> {
+  claim result.size == ad_copy.fields.size
+  claim every i, field in ad_copy.fields { is_drafted(result[i], field, notices, cells) }
+  claim every phrase: Template {
+    used.has(phrase)
+      == ((old used).has(phrase)
+        or (is_listed(phrase, notices) and is_used_in(phrase, ad_copy, cells)))
+  }
+
+  ad_copy.fields.map(field => Candidates {
+    kind: field.kind,
+    drafts: field.alternatives.map(
+      alternative => wording.draft(alternative, notices, cells, edit used)
+    ),
   })
 }

@@ -27,6 +27,9 @@ pub fn Layout.has(self, content: Content) -> Bool {
 }
 
 pub fn Layout.small_print_place(self) -> SmallPrintPlace {
+  // The code and the claims on each ad both call this, so they couldn't show a slip in it.
+  claim (result == :own_column) == any column in @columns { column.content is :small_print }
+
   if @has(:small_print) { :own_column } else { :in_description }
 }
 
@@ -178,7 +181,11 @@ pub fn parse(text: Str, data_columns: [Text], deck: Deck) -> Layout {
 fn Layout.check_room_for(self, ad_copy: AdCopy) {
   claim succeeds == @has_room_for(ad_copy)
 
-  for kind in FieldKind.all {
+  for at, kind in FieldKind.all {
+    invariant every done in FieldKind.all[..at] {
+      every i in 0..ad_copy.count(done) { @has(:line(done, i + 1)) }
+    }
+
     for i in 0..ad_copy.count(kind) {
       if @has(:line(kind, i + 1)) { continue }
       fail Mistake {

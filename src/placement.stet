@@ -37,6 +37,8 @@ pub fn Placement.limit(self, kind: FieldKind) -> Limit {
 // Every code point counts, even one that takes no room on screen, such as a combining accent.
 // Counting less could pass a text that the platform then rejects.
 pub spec fn Placement.counted(self, text: Str) -> Int {
+  claim result >= 0
+
   text.char_list()
     .sum(c => if unicode.char_width(c) == 2 or is_wide_mark(c) { Int(@wide) } else { 1 })
 }

@@ -1,5 +1,7 @@
 // The upload table: CSV with every cell in quotes, and a row for each ad.
-import ./ad { Ad }
+part proofs/upload
+
+import ./ad { Ad, Line, first_description }
 import ./layout { Column, Content, Layout, Part }
 import ./placement { FieldKind }
 import ./tables { Listing }
@@ -83,7 +85,15 @@ fn row_cells(layout: Layout, name: Str, listing: Listing, ad: Ad) -> List<Text> 
     cell.bytes.ends_with(ad.small_print.map(text => text.bytes).join(" "))
   }
 
-  layout.columns.map(column => cell_text(column.content, name, listing, ad))
+  cells = layout.columns.map(column => cell_text(column.content, name, listing, ad))
+  prove every line in ad.lines {
+    any cell in cells { cell.bytes.starts_with(line.wording.text.bytes) }
+  } by {
+    line_has_cell(layout, name, listing, ad, cells, line)
+  }
+
+  proof small_print_has_cell(layout, name, listing, ad, cells)
+  cells
 }
 
 fn cell_text(content: Content, name: Str, listing: Listing, ad: Ad) -> Text {
@@ -119,12 +129,20 @@ fn text_cell(parts: [Part], name: Str, listing: Listing, ad: Ad) -> Text {
 
 fn line_cell(ad: Ad, kind: FieldKind, number: Int) -> Text {
   claim result.bytes == numbered_line(ad, kind, number)
+  claim ad.placement.counted(result) <= ad.placement.limit(kind)
 
   var seen = 0
-  for line in ad.lines {
+  for at, line in ad.lines {
+    invariant seen == ad.lines[..at].filter(other => other.kind == kind).size
+    invariant number < 1 or seen < number
+
     if line.kind != kind { continue }
     seen += 1
-    if seen == number { return ad.exported_text(line, number) }
+    if seen == number {
+      proof filter_join(ad.lines[..at + 1], ad.lines[at + 1..], other => other.kind == kind)
+      prove ad.lines.filter(other => other.kind == kind).get(number - 1) == line
+      return ad.exported_text(line, number)
+    }
   }
 
   ""

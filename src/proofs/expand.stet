@@ -21,4 +21,9 @@ proof fn composed_ad_is_right(
   claim if ad.compose(drafted, placement, place) returns outcome {
     is_composed(outcome, fields, placement, place, notices, cells)
   }
+
+  spec carrier = ad.carrier_of(drafted, place)
+  prove drafted.find_where(field => field.kind == :description)
+    == fields.find_where(field => field.kind == :description)
+  prove is_carrier_of(carrier, fields, place, notices, cells)
 }
