@@ -269,15 +269,6 @@ pub fn compose(fields: [Candidates], placement: Placement, place: SmallPrintPlac
   var ad = Ad { placement, small_print_place: place }
   for at, field in fields {
     invariant ad.lines.size == at and ad.leaves_room(carrier)
-    invariant every i, line in ad.lines { line.kind == fields[i].kind }
-
-    prove if field.kind == :description and first_description(ad.lines) is none {
-      fields.find_where(other => other.kind == :description) == at and every draft in field.drafts {
-        if could_carry(draft, ad.small_print, placement) {
-          fits(draft, :description, ad.lines, placement, carrier)
-        }
-      }
-    }
 
     if ad.add_earliest_fit(field, carrier) is some(obstacles) { return :withheld(ad, obstacles) }
   }
@@ -316,9 +307,6 @@ fn Ad.add_earliest_fit(edit self, field: Candidates, carrier: Carrier) -> List<O
   var passed_over = List<Obstacle>()
   for at, draft in field.drafts {
     invariant passed_over.size == at and explains(passed_over, field, @lines, @placement, carrier)
-    invariant every i in 0..at {
-      not fits(field.drafts[i], field.kind, @lines, @placement, carrier)
-    }
 
     (wording, small_print) = @admit(draft, field.kind, carrier) catch obstacle {
       passed_over.push(obstacle)

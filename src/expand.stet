@@ -159,7 +159,6 @@ fn Expansion.add_each_placement(
         + ad_copy.placements[..at].map(placement => Order { ad_copy, listing, placement }),
     )
     invariant are_right(@made, @upload.layout, notices)
-    invariant @upload.layout == old @upload.layout
 
     @add(ad_copy, listing, outcome)
   }

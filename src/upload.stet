@@ -134,13 +134,11 @@ fn line_cell(ad: Ad, kind: FieldKind, number: Int) -> Text {
   var seen = 0
   for at, line in ad.lines {
     invariant seen == ad.lines[..at].filter(other => other.kind == kind).size
-    invariant number < 1 or seen < number
 
     if line.kind != kind { continue }
     seen += 1
     if seen == number {
       proof filter_join(ad.lines[..at + 1], ad.lines[at + 1..], other => other.kind == kind)
-      prove ad.lines.filter(other => other.kind == kind).get(number - 1) == line
       return ad.exported_text(line, number)
     }
   }

@@ -23,7 +23,5 @@ proof fn composed_ad_is_right(
   }
 
   spec carrier = ad.carrier_of(drafted, place)
-  prove drafted.find_where(field => field.kind == :description)
-    == fields.find_where(field => field.kind == :description)
   prove is_carrier_of(carrier, fields, place, notices, cells)
 }

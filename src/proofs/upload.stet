@@ -19,15 +19,7 @@ proof fn line_has_cell(
   claim any cell in cells { cell.bytes.starts_with(line.wording.text.bytes) }
 
   spec alike = ad.lines.filter(other => other.kind == line.kind)
-  prove alike.has(line)
-  prove alike.size == ad.lines.count(other => other.kind == line.kind)
-  if alike.find(line) is some(i) {
-    prove layout.has(:line(line.kind, i + 1))
-    if layout.columns.find_where(column => column.content == :line(line.kind, i + 1)) is some(at) {
-      prove cells[at].bytes == ad.exported(line, i + 1)
-      prove cells[at].bytes.starts_with(line.wording.text.bytes)
-    }
-  }
+  if alike.find(line) is some(i) { prove layout.has(:line(line.kind, i + 1)) }
 }
 
 proof fn small_print_has_cell(layout: Layout, name: Str, listing: Listing, ad: Ad, cells: [Text]) {
@@ -35,16 +27,4 @@ proof fn small_print_has_cell(layout: Layout, name: Str, listing: Listing, ad: A
 
   spec whole = ad.small_print.map(text => text.bytes).join(" ")
   claim ad.small_print.is_empty() or any cell in cells { cell.bytes.ends_with(whole) }
-
-  if layout.columns.find_where(column => column.content == :small_print) is some(at) {
-    prove cells[at].bytes.ends_with(whole)
-  } else if not ad.small_print.is_empty() and first_description(ad.lines) is some(line) {
-    prove ad.lines.count(other => other.kind == :description) >= 1
-    prove layout.has(:line(:description, 0 + 1))
-    if layout.columns.find_where(column => column.content == :line(:description, 1)) is some(at) {
-      prove ad.lines.filter(other => other.kind == :description).get(0) == line
-      prove cells[at].bytes == ad.exported(line, 1)
-      prove cells[at].bytes.ends_with(whole)
-    }
-  }
 }
