@@ -182,7 +182,8 @@ The proof sheet shows Description 1 as exported, and says when it couldn't carry
   fields' choices, a field has none that fits. With the standard columns, only the second can happen.
 - No line, and no ad's small print, is longer than its placement allows. That includes Description 1
   with the small print inside it.
-- If no wording fits Description 1, it's never because of small print from an earlier field.
+- Where small print goes inside Description 1, what the earlier fields add never leaves that
+  description without a wording that fits.
 - An ad has just the small print that its lines call for, whole and filled in. A line calls for it by
   a `[NAME]`, or by a `when:` phrase that the rules above find.
 - A phrase that's in the line letter for letter is always found, unless it starts with a digit
