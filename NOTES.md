@@ -1,16 +1,21 @@
 # Notes
 
 ## Open questions
-None.
+The ticket for `--brand` gives two reasons to leave Headline 1 as it is. Rules 4 and 6 add two more.
+- What if the brand brings in an offer, as "Freeman's" does under `when: free`? For now it's added
+  only to ads that already have that small print. The other way is to attach the small print where
+  there's room, but that changes more than Headline 1.
+- What if the brand would make Headline 1 the same as another, as with "Sofas" and "Sofas | Alder's"?
+  For now it's left off that ad.
 
 ## Rules that must always hold
 1. Each field uses my earliest wording that fits, and an ad is withheld only if a field has none, or
    a data slot in my layout has no value in its row.
 2. My words are exported exactly as I typed them, accents and all, and never cut. Only their slots
-   are filled.
+   are filled, and only small print or the brand is put after them.
 3. Nothing is longer than its placement allows, counting wide characters as that placement does. That
-   includes a description with small print inside it. A layout's cells with no copy slot have no
-   limit.
+   includes a description with small print inside it, and a headline with the brand. A layout's cells
+   with no copy slot have no limit.
 4. An offer never appears without its small print, whatever its case or accents and however it's
    spaced or hyphenated, within README.md's rules for finding a phrase. Setting accents aside never
    loses an offer that would be found with them. A layout's cells with no copy slot aren't searched.
@@ -21,6 +26,8 @@ None.
 8. I'm warned of every unused `when:`, and of no other, with or without `--only`.
 9. Whatever the layout, an exported ad's row has each of its lines once, and all its small print,
    whole.
+10. The brand is added whole or not at all, and only to an exported ad's Headline 1. It never causes
+    a fallback or costs me an ad.
 
 ## Other rules
 The owner has settled the first eleven.
@@ -84,3 +91,8 @@ The owner has settled the first eleven.
   with its first slot that has no value, and no wordings. The row is still searched for the warnings.
 - Where small print goes inside Description 1, the proof sheet also lists it on its usual line. A
   withheld ad's Description 1 is shown with the small print so far.
+- The brand is looked for in Headline 1 as headlines are compared. So width, invisible characters and
+  runs of spaces make no difference, but accents, ’ for ' and the Turkish ı do.
+- The brand isn't a wording, so a `when:` that finds only the brand is still warned of.
+- The brand is trimmed before it's checked, like a cell. One that's all invisible is blank, and a
+  full-width brace is a brace.
