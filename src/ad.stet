@@ -32,6 +32,7 @@ pub type Ad {
   pub readonly small_print_place: SmallPrintPlace,
   pub readonly lines: List<Line> = [],
   pub readonly small_print: List<Finished> = [],
+  pub readonly branded: Wording? = none,  // Headline 1 with the brand, if that's what's exported.
 }
   // Nothing is too long.
   claim every line in @lines {
@@ -397,9 +398,21 @@ fn merge(texts: [Finished], more: [Finished]) -> List<Finished> {
   all
 }
 
+// Exports this in place of Headline 1, unless it's too long, repeats a headline, or calls for small
+// print that the ad doesn't have.
+pub fn Ad.offer_branded(edit self, take branded: Wording) {
+  if @placement.length(branded.text) <= @placement.headline
+      and not @has_headline(branded)
+      and branded.small_print.all(text => @small_print.has(text)) {
+    @branded = branded
+  }
+}
+
 // What's exported for the line, where `number` counts the ad's lines of that kind from 1.
 pub spec fn Ad.exported(self, line: Line, number: Int) -> [u8] {
-  if @small_print_place == :in_description
+  if line.kind == :headline and number == 1 and @branded is some(branded) {
+    branded.text.bytes
+  } else if @small_print_place == :in_description
       and line.kind == :description
       and number == 1
       and not @small_print.is_empty() {
@@ -415,6 +428,7 @@ pub fn Ad.exported_text(self, line: Line, number: Int) -> Text {
     @placement.counted(result) <= @placement.limit(line.kind)
   }
 
+  if line.kind == :headline and number == 1 and @branded is some(branded) { return branded.text }
   is_carrier = @small_print_place == :in_description and line.kind == :description and number == 1
   if not is_carrier or @small_print.is_empty() { return line.wording.text }
   small_print = @small_print.join(" ")

@@ -1,0 +1,83 @@
+import ./ad { Candidates }
+import ./placement { Placement }
+import ./template { Flaw }
+import ./wording { Trigger }
+
+const search = Placement { name: "search", wide: 2, headline: 30, description: 0, small_print: 60 }
+
+fn notice(source: Str, phrase: Str) -> Notice {
+  trigger = Trigger(template.parse(phrase, ["town"], 1), 1, phrase)
+  Notice { name: phrase, template: template.parse(source, ["ends"], 1), triggers: [trigger] }
+}
+
+// The ad's headlines as they're exported, and then its small print.
+fn branded(name: Str, headlines: [Str], placement: Placement = search) -> List<Text> {
+  notices = [
+    notice("Terms apply.", "free"),
+    notice(`Ends {ends}.`, "sale"),
+    notice("One store.", `{town} only`),
+    notice("Beds only.", "beds | 0%"),
+  ]
+
+  cells: Cells = Map.of_pairs([("town", :value("Ely")), ("ends", :unusable(:blank))])
+  var used = Set<Template>()
+  fields = headlines.map(text => Candidates {
+    kind: :headline,
+    drafts: [wording.draft(as_typed(text), notices, cells, edit used)],
+  })
+
+  :complete(plain) = ad.compose(fields, placement, :own_column) else panic("the ad is withheld")
+  var made = plain
+  read(name).add_to(edit made, notices, cells)
+  var texts = List<Text>()
+  for at, line in made.lines { texts.push(made.exported_text(line, at + 1)) }
+  texts + made.small_print.map(text => "{text}")
+}
+
+test "only the first headline gets the name, trimmed and otherwise as written" {
+  expect branded("\u{3000}ALDER  [UK] ", ["Sofas", "Beds"]) == ["Sofas | ALDER  [UK]", "Beds"]
+}
+
+test "the name is added whole or not at all, as the placement counts" {
+  expect branded("山田", ["Beds"], Placement { ..search, headline: 11 }) == ["Beds | 山田"]
+  expect branded("山田", ["Beds"], Placement { ..search, headline: 10 }) == ["Beds"]
+  expect branded("山田", ["Beds"], Placement { ..search, headline: 9, wide: 1 }) == ["Beds | 山田"]
+}
+
+test "a first headline that has the name, in any case or form, is left as it is" {
+  (name, headline) = each(
+    ("Ash", "CASHMERE"),
+    ("Weiß", "WEISS sofas"),
+    ("ÉLAN", "e\u{301}lan sofas"),
+    ("Ash Co", "Ａｓｈ\u{a0}Ｃｏ"),
+  )
+
+  expect branded(name, [headline]) == [headline]
+}
+
+test "an accent makes another name, and a later headline may have the name" {
+  expect branded("Elan", ["Élan", "Visit Elan"]) == ["Élan | Elan", "Visit Elan"]
+}
+
+test "the name never makes two headlines the same" {
+  later = each("Sofas | Ash", "SOFAS  ｜ ash")
+  expect branded("Ash", ["Sofas", "Beds", later]) == ["Sofas", "Beds", later]
+  expect branded("Ash", ["Sofas", "Sofas|Ash"]) == ["Sofas | Ash", "Sofas|Ash"]
+}
+
+test "the name never brings in an offer without its small print" {
+  name = each("Freeman", "FRÉE & Co", "Sale Barn", "Ely-Only", "0% Ltd")
+  expect branded(name, ["Beds"]) == ["Beds"]
+}
+
+test "a name with an offer is added if the ad has that small print already" {
+  expect branded("Freeman", ["Free beds"]) == ["Free beds | Freeman", "Terms apply."]
+  expect branded("Freeman", ["Beds", "Free"]) == ["Beds | Freeman", "Free", "Terms apply."]
+  expect branded("Freeman", ["Ely only"]) == ["Ely only", "One store."]
+}
+
+test "a name can't be blank, or have a brace or a control character" {
+  expect read(each("", " ", "\u{200b}")) fails Flaw.blank
+  expect read(each(`{town}`, "a}", "\u{ff5b}a")) fails Flaw.brace
+  expect read(each("a\tb", "a\nb", "a\u{7f}")) fails Flaw.control
+}
