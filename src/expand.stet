@@ -4,6 +4,7 @@ part proofs/expand
 import ./ad {
   Ad, Candidates, Carrier, Line, Obstacle, Outcome, SmallPrintPlace, fits, small_print_of,
 }
+import ./brand { Brand }
 import ./deck { AdCopy, Deck, Field }
 import ./layout { Column, Layout }
 import ./placement { Placement }
@@ -18,6 +19,7 @@ pub type Expansion {
   pub readonly upload: Upload,
   pub readonly proof_sheet: ProofSheet,
   pub readonly unused: List<Trigger> = [],  // The phrases that found nothing, in the copy's order.
+  pub readonly branded_ads: Int = 0,
   pub readonly made: ProofOnly<List<Made>> = proof_only([]),
 }
   claim @upload.text.bytes
@@ -84,7 +86,7 @@ spec fn is_used_in(phrase: Template, ad_copy: AdCopy, cells: Cells) -> Bool {
   }
 }
 
-pub fn all(deck: Deck, listings: [Listing], layout: Layout) -> Expansion {
+pub fn all(deck: Deck, listings: [Listing], layout: Layout, brand: Brand? = none) -> Expansion {
   proved require layout.covers(deck)
   claim result.upload.layout == layout
 
@@ -116,7 +118,7 @@ pub fn all(deck: Deck, listings: [Listing], layout: Layout) -> Expansion {
               or any k in 0..j { is_used_in(phrase, ad_copy, listings[k].cells) }))
       }
 
-      expansion.add_each_placement(ad_copy, deck.notices, listing, edit used)
+      expansion.add_each_placement(ad_copy, deck.notices, listing, brand, edit used)
     }
   }
 
@@ -135,6 +137,7 @@ fn Expansion.add_each_placement(
   ad_copy: AdCopy,
   notices: [Notice],
   listing: Listing,
+  brand: Brand?,
   edit used: Set<Template>,
 ) {
   proved require ad_copy.placements.is_empty() or @upload.layout.has_room_for(ad_copy)
@@ -152,7 +155,7 @@ fn Expansion.add_each_placement(
         or (is_listed(phrase, notices) and is_used_in(phrase, ad_copy, listing.cells)))
   }
 
-  for at, outcome in outcomes(ad_copy, @upload.layout, notices, listing.cells, edit used) {
+  for at, outcome in outcomes(ad_copy, @upload.layout, notices, listing.cells, brand, edit used) {
     invariant identical(
       @made.map(made => order_of(made)),
       (old @made).map(made => order_of(made))
@@ -176,7 +179,11 @@ fn Expansion.add(edit self, ad_copy: AdCopy, listing: Listing, outcome: Outcome)
   claim identical(@made, old @made + [Made { ad_copy, listing, outcome }])
   claim @upload.layout == old @upload.layout
 
-  if outcome is :complete(ad) { @upload.add(ad_copy.name, listing, ad) }
+  if outcome is :complete(ad) {
+    @upload.add(ad_copy.name, listing, ad)
+    if ad.branded is not none { @branded_ads += 1 }
+  }
+
   @proof_sheet.add(ad_copy, listing, outcome)
   @made = proof_only(@made + [Made { ad_copy, listing, outcome }])
 }
@@ -300,6 +307,7 @@ fn outcomes(
   layout: Layout,
   notices: [Notice],
   cells: Cells,
+  brand: Brand?,
   edit used: Set<Template>,
 ) -> List<Outcome> {
   claim result.size == ad_copy.placements.size
@@ -323,8 +331,12 @@ fn outcomes(
 
   place = layout.small_print_place()
   ad_copy.placements.map(placement => {
-    outcome = ad.compose(fields, placement, place)
+    var outcome = ad.compose(fields, placement, place)
     proof composed_ad_is_right(fields, ad_copy.fields, placement, place, notices, cells)
+    if brand is some(name) and edit outcome is :complete(chosen) {
+      name.add_to(edit chosen, notices, cells)
+    }
+
     outcome
   })
 }

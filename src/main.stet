@@ -1,9 +1,11 @@
 // adcopy COPY --data FILE --limits FILE --out FOLDER [--only PLACEMENT] [--layout FILE]
+//   [--brand NAME]
 //
 // This is the only module that uses files.
 import cli
 import io
 import system
+import ./brand { Brand }
 import ./deck
 import ./expand { Expansion }
 import ./layout
@@ -19,10 +21,11 @@ data Options {
   out: cli.File,      // the folder for upload.csv and proof.txt
   only: Text?,        // make just this placement's ads
   layout: cli.File?,  // a CSV table of upload.csv's columns
+  brand: Text?,       // end each ad's first headline with " | NAME", where there's room
 }
 
 Options is cli.Cli {
-  deck as "COPY", out as "--out FOLDER", only as "--only PLACEMENT"
+  deck as "COPY", out as "--out FOLDER", only as "--only PLACEMENT", brand as "--brand NAME"
 }
 
 // The ways that a run can fail. Each one holds the message for the user.
@@ -33,6 +36,10 @@ fn load<T: Owned>(file: cli.File, parse: fn(Str) -> T fails Mistake) -> T {
   parse(text) catch mistake {
     fail Failure.bad_input("{file}:{mistake.line}: {mistake.message}")
   }
+}
+
+fn read_brand(name: Text?) -> Brand? {
+  brand.read(try name) catch flaw { fail Failure.bad_input("--brand: the name {flaw.phrase}") }
 }
 
 fn upload_path(folder: Path) -> Path { "{folder}/upload.csv" }
@@ -69,6 +76,7 @@ fn warn_of_unused(file: cli.File, trigger: Trigger) {
 }
 
 fn run(options: Options) -> u8 {
+  client_brand = read_brand(options.brand)
   client = load(options.data, tables.parse_client_data)
   placements = load(options.limits, tables.parse_placements)
   var copy_deck = load(options.deck, text => deck.parse(text, client.columns, placements))
@@ -87,10 +95,14 @@ fn run(options: Options) -> u8 {
   for input in [options.deck, options.data, options.limits] { refuse_to_overwrite(input, folder) }
   if options.layout is some(input) { refuse_to_overwrite(input, folder) }
 
-  expansion = expand.all(copy_deck, client.listings, upload_layout)
+  expansion = expand.all(copy_deck, client.listings, upload_layout, client_brand)
   save(folder, expansion) catch e { fail Failure.write_failed("{e.unquoted()}") }
   for trigger in expansion.unused { warn_of_unused(options.deck, trigger) }
   Console.print(expansion.proof_sheet.summary())
+  if client_brand is not none {
+    Console.print("Brand added to {expansion.branded_ads.with_noun("ad", "ads")}.")
+  }
+
   if expansion.proof_sheet.has_withheld() { 1 } else { 0 }
 }
 

@@ -673,3 +673,106 @@ test "the layout is never overwritten" with scenarios {
       == refused("out/upload.csv would be overwritten. Choose another --out")
   })
 }
+
+fn run_branded(name: Str, options: Str = "") -> CommandResult {
+  run_command("{command} {options} --brand \"{name}\"")
+}
+
+fn branded(summary: Str, count: Str) -> CommandResult {
+  CommandResult { stdout: "{summary}\nBrand added to {count}.\n" }
+}
+
+fn write_campaign(copy_lines: Str, data_lines: Str, limits_rows: Str = "search,30,90,60,1") {
+  write_file("copy.txt", copy_lines)
+  write_file("data.csv", data_lines)
+  write_limits(limits_rows)
+}
+
+const sofas = "town,product\nEly,Sofas"
+const one_ad = "1 ad exported, 0 with fallbacks. 0 ads withheld."
+const just_product = "ad: spring\nheadline: \{product}"
+const town_or_not = "ad: spring\nheadline: \{product} in \{town}\nor: \{product}"
+
+test "--brand is added where there's room, and causes no fallback" with scenarios {
+  with_inputs(() => {
+    write_campaign(town_or_not, sofas, "a,22,90,60,1\nb,21,90,60,1\nc,11,90,60,1")
+    expect run_branded("Alder's")
+      == branded("3 ads exported, 1 with fallbacks. 0 ads withheld.", "1 ad")
+    expect exported() == ["Sofas in Ely | Alder's|", "Sofas in Ely|", "Sofas|"]
+  })
+}
+
+test "the proof sheet shows the brand on an exported ad, and not a withheld one" with scenarios {
+  with_inputs(() => {
+    write_campaign(
+      "{town_or_not}\nheadline: Handmade\ndescription: Since \{year}.",
+      "town,product,year\nBury St Edmunds,Sofas,1920\nBury St Edmunds,Beds,",
+      "search,20,90,60,1",
+    )
+    summary = "1 ad exported, 1 with fallbacks. 1 ad withheld."
+    expect run_branded("Alder's") == CommandResult { ..branded(summary, "1 ad"), exit_code: 1 }
+    expect exported() == ["Sofas | Alder's|Handmade|Since 1920.|"]
+    expect_in_proof("{summary}\n\nWITHHELD\n")
+    expect_in_proof("(data line 2)\n  Headline 1: Sofas | Alder's\n")
+    expect_in_proof("(data line 3)\n  Headline 1: Beds\n")
+  })
+}
+
+test "--brand isn't added to a first headline that has the name" with scenarios {
+  with_inputs(() => {
+    plain = "ad: plain\nheadline: \{product}\nheadline: Visit Alder's"
+    write_campaign("ad: named\nheadline: ALDER'S \{product}\n\n{plain}", sofas)
+    expect run_branded("Alder's")
+      == branded("2 ads exported, 0 with fallbacks. 0 ads withheld.", "1 ad")
+    expect exported() == ["ALDER'S Sofas||", "Sofas | Alder's|Visit Alder's|"]
+
+    write_campaign(just_product, "town,product\nEly,Cashmere throws")
+    expect run_branded("Ash") == branded(one_ad, "0 ads")
+    expect exported() == ["Cashmere throws|"]
+  })
+}
+
+test "--brand is counted as the placement counts" with scenarios {
+  with_inputs(() => {
+    limits = "narrow,10,90,60,1\ntight,16,90,60,2\nroomy,17,90,60,2"
+    write_campaign(just_product, "town,product\n東京,ソファ", limits)
+    expect run_branded("山田家具")
+      == branded("3 ads exported, 0 with fallbacks. 0 ads withheld.", "2 ads")
+    expect exported() == ["ソファ | 山田家具|", "ソファ|", "ソファ | 山田家具|"]
+  })
+}
+
+test "--brand works with --only and --layout" with scenarios {
+  with_inputs(() => {
+    notice = "small print: sale\ntext: Ends 1 May.\nwhen: half price"
+    ad = "ad: spring\ndescription: Made by hand.\nheadline: Half price \{product}"
+    write_campaign("{notice}\n\n{ad}", sofas, "search,29,90,60,1\nbanner,40,90,60,1")
+    write_layout("Title,\{headline 1}\nBody,\{description 1}")
+    expect run_branded("  Alder [UK] ", "--only search --layout layout.csv")
+      == branded(one_ad, "1 ad")
+    expect_upload([`"Title","Body"`, `"Half price Sofas | Alder [UK]","Made by hand. Ends 1 May."`])
+  })
+}
+
+test "--brand leaves off a name with an offer, and changes no warning" with scenarios {
+  with_inputs(() => {
+    write_campaign("{terms}\nwhen: free\n{just_product}", sofas)
+    expect run_branded("Freeman")
+      == CommandResult { ..branded(one_ad, "0 ads"), stderr: warning(3, "free") }
+    expect exported() == ["Sofas|"]
+  })
+}
+
+test "a mistake in --brand is reported, and nothing is written" with scenarios {
+  (name, flaw) = each(
+    ("", "is blank"),
+    (" ", "is blank"),
+    (`Alder's {town}`, "contains a brace"),
+    ("Alder\tUK", "contains a line break or another control character"),
+  )
+
+  with_inputs(() => {
+    expect run_branded(name) == refused("--brand: the name {flaw}")
+    expect outputs() == (none, none)
+  })
+}
