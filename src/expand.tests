@@ -1,5 +1,6 @@
 // Compares the whole path, from the input texts to every byte of the two outputs, with a
 // plain model. The model works on strings, and calls none of the program's code.
+import ./brand
 import ./deck
 import ./tables
 
@@ -13,6 +14,7 @@ table Phrase | source: Str {
   both       | "Free [local]"
   short      | "Go"
   quoted     | `"A", b`
+  signed     | "GO | x"
 }
 
 table Town | text: Str {
@@ -66,7 +68,15 @@ table Note | source: Str {
 
 type PlacementNumber = Int where 0 <= it <= 2
 data DrawnLayout { notes: [Note; 2], has_small_print: Bool, is_reversed: Bool }
-data Options { only: PlacementNumber? = none, layout: DrawnLayout? = none }
+data Options { only: PlacementNumber? = none, layout: DrawnLayout? = none, name: Name? = none }
+
+// For --brand.
+table Name | text: Str {
+  short    | "X"
+  town     | "eLy"
+  offer    | "Free"
+  wide     | "東京都"
+}
 
 // Each column's heading and value. There's one for as many lines as any drawn ad has.
 fn DrawnLayout.rows(self) -> List<(Text, Text)> {
@@ -97,8 +107,8 @@ fn Script.fields(self) -> List<ModelField> {
 
 fn quoted(cell: Str) -> Text { `"` + cell.replace(`"`, `""`) + `"` }
 
-// Returns the upload table and the proof sheet.
-fn Campaign.run(self, options: Options = Options {}) -> (Text, Text) {
+// Returns the upload table, the proof sheet and the number of ads with the brand.
+fn Campaign.run(self, options: Options = Options {}) -> (Text, Text, Int) {
   var copy_text = "small print: local\ntext: \{town} only\n"
   copy_text.add("small print: free\nwhen: free\ntext: Over \{price}\n")
   for at, script in @scripts {
@@ -131,8 +141,9 @@ fn Campaign.run(self, options: Options = Options {}) -> (Text, Text) {
     layout.standard(copy_deck)
   }
 
-  expansion = all(copy_deck, client.listings, columns)
-  (expansion.upload.text, expansion.proof_sheet.written().utf8_lossy())
+  expansion =
+    all(copy_deck, client.listings, columns, options.name.map(name => brand.read(name.text)))
+  (expansion.upload.text, expansion.proof_sheet.written().utf8_lossy(), expansion.branded_ads)
 }
 
 fn Limits.length(self, text: Str) -> Int {
@@ -148,6 +159,7 @@ data ModelAd {
   notes: Text = "",
   has_fallback: Bool = false,
   is_withheld: Bool = false,
+  has_brand: Bool = false,
 }
 
 data Rejection { shown: Text, reason: Text }
@@ -254,7 +266,23 @@ fn model_ad(script: Script, stock: Stock, limits: Limits, options: Options) -> M
     ad.cells["Description 1"] = whole
   }
 
+  if not ad.is_withheld and options.name is some(name) { ad.add_brand(name.text, stock, limits) }
   ad
+}
+
+fn ModelAd.add_brand(edit self, name: Str, stock: Stock, limits: Limits) {
+  text = @cells.get("Headline 1") else panic("every ad has a headline")
+  whole = "{text} | {name}"
+  if limits.length(whole) > limits.headline { return }
+  if text.lower_ascii().contains(name.lower_ascii()) { return }
+  if whole.contains("Free") and not @notices.has("Over {stock.price.cell}") { return }
+  if @cells.any((label, other) => label.starts_with("H") and other.equals_no_case_ascii(whole)) {
+    return
+  }
+
+  @notes = @notes.replace("  Headline 1: {text}\n", "  Headline 1: {whole}\n")
+  @cells["Headline 1"] = whole
+  @has_brand = true
 }
 
 fn ModelAd.choose(edit self, script: Script, stock: Stock, limits: Limits) {
@@ -313,9 +341,10 @@ fn Campaign.model_header(self) -> List<Text> {
   header
 }
 
-fn Campaign.model(self, options: Options = Options {}) -> (Text, Text) {
+fn Campaign.model(self, options: Options = Options {}) -> (Text, Text, Int) {
   header = options.layout?.rows().map(row => row.0) else @model_header()
   var rows: List<List<Text>> = [header], withheld = List<Text>(), fallbacks = List<Text>()
+  var branded = 0
   for number, script in @scripts {
     var line = 1
     for stock in @stocks {
@@ -330,6 +359,7 @@ fn Campaign.model(self, options: Options = Options {}) -> (Text, Text) {
           continue
         }
 
+        if ad.has_brand { branded += 1 }
         if ad.has_fallback { fallbacks.push(entry) }
         if options.layout is some(drawn) {
           rows.push(drawn.rows().map(row => ad.laid_out(row.1, labels, stock)))
@@ -346,7 +376,7 @@ fn Campaign.model(self, options: Options = Options {}) -> (Text, Text) {
   sheet.add("{ads(withheld.size)} withheld.\n")
   if not withheld.is_empty() { sheet.add("\nWITHHELD\n{withheld.join("")}") }
   if not fallbacks.is_empty() { sheet.add("\nEXPORTED WITH FALLBACKS\n{fallbacks.join("")}") }
-  (rows.map(row => row.map(quoted).join(",") + "\r\n").join(""), sheet)
+  (rows.map(row => row.map(quoted).join(",") + "\r\n").join(""), sheet, branded)
 }
 
 fn ads(count: Int) -> Text {
@@ -383,4 +413,18 @@ test "both outputs agree with the model where the description holds the small pr
 
   inside = DrawnLayout { notes: [:label, :place], has_small_print: false, is_reversed: false }
   expect campaign.run(Options { layout: inside }) == campaign.model(Options { layout: inside })
+}
+
+// Only the headline's limit is tight here, and it's at least 6, which "Go | X" needs.
+test "both outputs agree with the model where there's room for a brand" (
+  drawn: Campaign,
+  name: Name,
+) {
+  var campaign = drawn
+  for edit limits in campaign.limits {
+    headline = 6 + limits.headline / 2
+    limits = Limits { ..limits, headline, description: 12, half_small_print: 12 }
+  }
+
+  expect campaign.run(Options { name }) == campaign.model(Options { name })
 }
