@@ -14,6 +14,8 @@ Two options, apart or together, give a table that a platform takes as it is:
   are the same as without it.
 - `--layout FILE` gives upload.csv [your own columns](#your-own-columns).
 
+With or without them, `--brand NAME` puts [the client's name](#the-clients-name) on the first headline.
+
 ## What it reads
 All the files are UTF-8. The tables are CSV with a header row, separated by commas, semicolons or
 tabs. Case doesn't matter in tags or in the names of columns, placements and small print.
@@ -173,6 +175,25 @@ The proof sheet shows Description 1 as exported, and says when it couldn't carry
     Description 1: Made by hand. Ends 1 May.
       not "Made by hand in Ely.": Description 1 couldn't carry the small print: together they'd come to 32, and the limit is 31
 
+## The client's name
+    tmp/main example/copy.txt --data example/data.csv --limits example/limits.csv --out tmp/ads \
+      --brand "Alder's"
+
+The wordings are chosen first, so the brand never causes a fallback or costs you an ad. Then each
+exported ad's Headline 1 gets ` | NAME` at its end, so "Sofas in Ely" becomes "Sofas in Ely | Alder's".
+A second line after the summary says how often: `Brand added to 4 ads.` Where the proof sheet lists an
+exported ad, it shows Headline 1 as exported.
+
+Headline 1 is left as it is if:
+- the result would be over the placement's headline limit
+- it already contains NAME, in any case, even inside a longer word ("Ash" in "Cashmere")
+- the result would repeat another of the ad's headlines
+- a `when:` finds the result, and the ad doesn't have that small print. So under `when: free`,
+  "Freeman's" is added only to the ads that have its small print anyway.
+
+NAME is trimmed, and otherwise used as written. It has no slots, and brackets are plain text. A NAME
+that's blank, or has a brace or a control character, is a mistake.
+
 ## How sure it is
 **Proved,** from the inputs as they were read to the bytes of the two outputs:
 - Every ad is made once for each data row and each of its placements, in that order. `--only`
@@ -226,4 +247,4 @@ is checked as the copy is read, and again whenever the wording is used.
   that a CSV reader gets its cells back.
 - Exit codes, and saving the two files, through crashes and simultaneous runs.
 - That the steps work together. Both outputs are compared, byte for byte, with a plain model's, for
-  drawn campaigns of several ads, rows and placements, with and without the two options.
+  drawn campaigns of several ads, rows and placements, with and without each option.

@@ -42,3 +42,10 @@ END
   > summary
 echo '100,000 ads exported, 0 with fallbacks. 0 ads withheld.' | diff - summary
 test "$(grep -c '"From \$[0-9]*","Come and see .*\. In Town [0-9]* only\."' ads/upload.csv)" -eq 100000
+
+# In the banner, only "Product 1" to "Product 9" have room for the brand.
+"$PROGRAM" copy.txt --data data.csv --limits limits.csv --out ads --brand Ash > summary
+printf '%s\n' '200,000 ads exported, 100,000 with fallbacks. 0 ads withheld.' \
+  'Brand added to 118,000 ads.' | diff - summary
+test "$(grep -c ' | Ash",' ads/upload.csv)" -eq 118000
+test "$(grep -c '^  Headline 1: Product . | Ash$' ads/proof.txt)" -eq 18000
