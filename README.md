@@ -202,7 +202,7 @@ that's blank, or has a brace or a control character, is a mistake.
   An ad is withheld just if a data slot in the layout has no value in its row or, after the earlier
   fields' choices, a field has none that fits. With the standard columns, only the second can happen.
 - No line, and no ad's small print, is longer than its placement allows. That includes Description 1
-  with the small print inside it.
+  with the small print inside it, and Headline 1 with the brand.
 - Where small print goes inside Description 1, what the earlier fields add never leaves that
   description without a wording that fits.
 - An ad has just the small print that its lines call for, whole and filled in. A line calls for it by
@@ -212,7 +212,11 @@ that's blank, or has a brace or a control character, is a mistake.
 - Setting accents aside never loses a phrase that's found with them.
 - The phrases picked for a warning are just those that find no wording in any row, in the copy's
   order.
-- No two of an ad's headlines are the same.
+- No two of an ad's headlines are the same, with the brand or without.
+- The brand has no say in which wordings are chosen, or which ads are withheld. An exported ad's
+  Headline 1 gets ` | ` and the whole name unless one of the four reasons above applies, and no other
+  line does. So it never brings in an offer without its small print. Each ad that got it is counted
+  once.
 - The table has a row for each ad that wasn't withheld, and no other. Each cell is in quotes, under
   its own heading, with every slot filled.
 - Whatever the layout, each line has just one column, and the row has all the ad's small print, whole.
@@ -223,9 +227,9 @@ that's blank, or has a brace or a control character, is a mistake.
 
 **Where the proofs stop.** Phrases and headlines are compared after case, form, invisible characters
 and runs of spaces have been evened out, and phrases are also compared without their accents. The
-proofs take those steps as given, so "letter for letter" means after evening out. They also take as
-given which characters are wide, letters or digits. They say nothing of a run that crashes or runs
-out of memory.
+brand is looked for after the same evening out as headlines. The proofs take those steps as given, so
+"letter for letter" means after evening out. They also take as given which characters are wide,
+letters or digits. They say nothing of a run that crashes or runs out of memory.
 
 **Checked by a type,** at run time where need be: no wording or small print contains a brace, and no
 slot, town or product is filled with a spreadsheet error. That each `[NAME]` names some small print
@@ -236,6 +240,7 @@ is checked as the copy is read, and again whenever the wording is used.
   have to read back as they were typed.
 - What each slot in a layout names, the messages for its mistakes, and finding the `--only` placement
   by its name.
+- Reading the NAME of `--brand`, and printing the line with its count.
 - That the proof sheet lists every column that a row can't fill, if there are several.
 - Evening out case and form, which is tried on every character but the Turkish ı, and telling where
   one number ends and the next begins.

@@ -57,6 +57,17 @@ pub type Ad {
       }
     }
   }
+  // The brand breaks none of those rules, and takes nothing from Headline 1.
+  claim if @branded is some(branded) {
+    @placement.counted(branded.text) <= @placement.headline
+      and (every text in branded.small_print { @small_print.has(text) })
+      and (every line in @lines {
+        if line.kind == :headline {
+          line.wording.text != branded.text and line.wording.key != branded.key
+        }
+      })
+      and starts_with_first_headline(branded, @lines)
+  }
 
 // A column of the layout, and a slot in it that has no value in some row.
 pub data UnfilledColumn { heading: Text, unfilled: Unfilled }
@@ -80,6 +91,14 @@ spec fn merged(texts: [Finished], more: [Finished]) -> [Finished] {
 pub spec fn small_print_of(lines: [Line]) -> [Finished] {
   last = lines.last() else return []
   merged(small_print_of(lines[..lines.size - 1]), last.wording.small_print)
+}
+
+pub spec fn first_headline(lines: [Line]) -> Line? {
+  lines.first_where(line => line.kind == :headline)
+}
+
+spec fn starts_with_first_headline(wording: Wording, lines: [Line]) -> Bool {
+  first_headline(lines) is some(line) and wording.text.bytes.starts_with(line.wording.text.bytes)
 }
 
 pub spec fn first_description(lines: [Line]) -> Line? {
@@ -231,6 +250,7 @@ pub fn carrier_of(fields: [Candidates], place: SmallPrintPlace) -> Carrier {
 pub fn compose(fields: [Candidates], placement: Placement, place: SmallPrintPlace) -> Outcome {
   spec its_carrier = carrier_of(fields, place)
   claim result is not :unfillable(_, _)
+  claim if result is :complete(ad) | :withheld(ad, _) { ad.branded is none }
 
   // Every field is there, with its earliest draft that fits.
   claim if result is :complete(ad) {
@@ -269,7 +289,7 @@ pub fn compose(fields: [Candidates], placement: Placement, place: SmallPrintPlac
   carrier = carrier_of(fields, place)
   var ad = Ad { placement, small_print_place: place }
   for at, field in fields {
-    invariant ad.lines.size == at and ad.leaves_room(carrier)
+    invariant ad.lines.size == at and ad.leaves_room(carrier) and ad.branded is none
 
     if ad.add_earliest_fit(field, carrier) is some(obstacles) { return :withheld(ad, obstacles) }
   }
@@ -287,10 +307,11 @@ spec fn Ad.leaves_room(self, carrier: Carrier) -> Bool {
 
 // If no draft fits, this adds nothing, and returns the obstacle to each.
 fn Ad.add_earliest_fit(edit self, field: Candidates, carrier: Carrier) -> List<Obstacle>? {
+  proved require @branded is none
   proved require @small_print == small_print_of(@lines)
   proved require (carrier is :own_column) == (@small_print_place == :own_column)
   claim @small_print == small_print_of(@lines) and @placement == old @placement
-  claim @small_print_place == old @small_print_place
+  claim @small_print_place == old @small_print_place and @branded is none
   claim if (old self).leaves_room(carrier) { @leaves_room(carrier) }
   claim if result is none {
     @lines.size == (old @lines).size + 1
@@ -398,9 +419,26 @@ fn merge(texts: [Finished], more: [Finished]) -> List<Finished> {
   all
 }
 
-// Exports this in place of Headline 1, unless it's too long, repeats a headline, or calls for small
-// print that the ad doesn't have.
+// It isn't too long, repeats no headline, and calls for no small print that the ad doesn't have.
+pub spec fn Ad.can_take(self, branded: Wording) -> Bool {
+  @placement.counted(branded.text) <= @placement.headline
+    and not (any line in @lines { line.kind == :headline and line.wording.key == branded.key })
+    and every text in branded.small_print { @small_print.has(text) }
+}
+
+pub spec fn Ad.differs_only_in_brand(self, other: Ad) -> Bool {
+  @placement == other.placement
+    and @small_print_place == other.small_print_place
+    and @lines == other.lines
+    and @small_print == other.small_print
+}
+
+// Exports this in place of Headline 1, if the ad can take it.
 pub fn Ad.offer_branded(edit self, take branded: Wording) {
+  proved require starts_with_first_headline(branded, @lines)
+  claim @branded == if @can_take(branded) { some(branded) } else { old @branded }
+  claim @differs_only_in_brand(old self)
+
   if @placement.length(branded.text) <= @placement.headline
       and not @has_headline(branded)
       and branded.small_print.all(text => @small_print.has(text)) {

@@ -1,9 +1,10 @@
 // Puts the client's name at the end of Headline 1, once an ad's wordings are chosen.
-import ./ad { Ad }
+import ./ad { Ad, first_headline }
 import ./template { Cells, Finished, Template, Value }
-import ./wording { Alternative, Notice, comparison_key }
+import ./wording { Alternative, Draft, Notice, comparison_key }
 
 pub type Brand { name: Value, key: Text }
+  claim @key == comparison_key(@name)
 
 // Fails with the name's Flaw.
 pub fn read(raw: Str) -> Brand {
@@ -11,7 +12,28 @@ pub fn read(raw: Str) -> Brand {
   Brand { name, key: comparison_key(name) }
 }
 
+// The ad has Headline 1, " | " and the whole name just if that headline lacks the name, and the ad
+// can take the result.
+pub spec fn Brand.is_applied_to(self, ad: Ad, notices: [Notice], cells: Cells) -> Bool {
+  opaque
+  first = first_headline(ad.lines) else return ad.branded is none
+  if first.wording.key.contains(@key) { return ad.branded is none }
+  any text: Finished {
+    text.bytes == first.wording.text.bytes + " | ".bytes + @name.bytes and any draft: Draft {
+      draft.is_of(as_typed(text), notices, cells)
+        and if draft is :ready(whole) and ad.can_take(whole) {
+          ad.branded == whole and whole.text == text
+        } else {
+          ad.branded is none
+        }
+    }
+  }
+}
+
 pub fn Brand.add_to(self, edit ad: Ad, notices: [Notice], cells: Cells) {
+  proved require ad.branded is none
+  claim @is_applied_to(ad, notices, cells) and ad.differs_only_in_brand(old ad)
+
   first = ad.lines.first_where(line => line.kind == :headline) else return
   if first.wording.key.contains(@key) { return }
 

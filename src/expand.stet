@@ -25,6 +25,8 @@ pub type Expansion {
   claim @upload.text.bytes
     == header_row(@upload.layout.columns) + rows(@upload.layout.columns, @made)
   claim @proof_sheet.shows(@made)
+  claim @branded_ads
+    == @made.count(made => made.outcome is :complete(ad) and ad.branded is not none)
 
 // A row for each complete ad, and nothing for a withheld one.
 spec fn rows(columns: [Column], ads: [Made]) -> [u8] {
@@ -59,7 +61,7 @@ spec fn orders_for_ad(ad_copy: AdCopy, listings: [Listing]) -> [Order] {
   }))
 }
 
-spec fn are_right(ads: [Made], layout: Layout, notices: [Notice]) -> Bool {
+spec fn are_right(ads: [Made], layout: Layout, notices: [Notice], brand: Brand?) -> Bool {
   every made in ads {
     is_right(
       made.outcome,
@@ -68,7 +70,17 @@ spec fn are_right(ads: [Made], layout: Layout, notices: [Notice]) -> Bool {
       layout,
       notices,
       made.listing.cells,
-    )
+    ) and is_branded_right(made.outcome, brand, notices, made.listing.cells)
+  }
+}
+
+// Only an exported ad gets the brand, and only if there is one.
+spec fn is_branded_right(outcome: Outcome, brand: Brand?, notices: [Notice], cells: Cells) -> Bool {
+  opaque
+  match outcome {
+    :complete(ad) if brand is some(name) => name.is_applied_to(ad, notices, cells)
+    :complete(ad) | :withheld(ad, _) => ad.branded is none
+    :unfillable(_, _) => true
   }
 }
 
@@ -92,7 +104,7 @@ pub fn all(deck: Deck, listings: [Listing], layout: Layout, brand: Brand? = none
 
   // Each ad is made once for each listing and each of its placements, in that order.
   claim identical(result.made.map(made => order_of(made)), orders(deck.ads, listings))
-  claim are_right(result.made, layout, deck.notices)
+  claim are_right(result.made, layout, deck.notices, brand)
   claim result.unused == deck.notices
     .flat_map(notice => notice.triggers)
     .filter(trigger => not is_used(trigger.template, deck.ads, listings))
@@ -141,13 +153,13 @@ fn Expansion.add_each_placement(
   edit used: Set<Template>,
 ) {
   proved require ad_copy.placements.is_empty() or @upload.layout.has_room_for(ad_copy)
-  proved require are_right(@made, @upload.layout, notices)
+  proved require are_right(@made, @upload.layout, notices, brand)
   claim identical(
     @made.map(made => order_of(made)),
     (old @made).map(made => order_of(made))
       + ad_copy.placements.map(placement => Order { ad_copy, listing, placement }),
   )
-  claim are_right(@made, @upload.layout, notices)
+  claim are_right(@made, @upload.layout, notices, brand)
   claim @upload.layout == old @upload.layout
   claim every phrase: Template {
     used.has(phrase)
@@ -161,7 +173,7 @@ fn Expansion.add_each_placement(
       (old @made).map(made => order_of(made))
         + ad_copy.placements[..at].map(placement => Order { ad_copy, listing, placement }),
     )
-    invariant are_right(@made, @upload.layout, notices)
+    invariant are_right(@made, @upload.layout, notices, brand)
 
     @add(ad_copy, listing, outcome)
   }
@@ -313,6 +325,7 @@ fn outcomes(
   claim result.size == ad_copy.placements.size
   claim every at, outcome in result {
     is_right(outcome, ad_copy.fields, ad_copy.placements[at], layout, notices, cells)
+      and is_branded_right(outcome, brand, notices, cells)
   }
 
   claim every phrase: Template {
