@@ -95,4 +95,4 @@ The owner has settled the first eleven.
   runs of spaces make no difference, but accents, ’ for ' and the Turkish ı do.
 - The brand isn't a wording, so a `when:` that finds only the brand is still warned of.
 - The brand is trimmed before it's checked, like a cell. One that's all invisible is blank, and a
-  full-width brace is a brace.
+  full-width brace is a brace. One that isn't UTF-8 is a mistake too.

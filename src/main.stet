@@ -38,8 +38,11 @@ fn load<T: Owned>(file: cli.File, parse: fn(Str) -> T fails Mistake) -> T {
   }
 }
 
-fn read_brand(name: Text?) -> Brand? {
-  brand.read(try name) catch flaw { fail Failure.bad_input("--brand: the name {flaw.phrase}") }
+fn read_brand(argument: Text?) -> Brand? {
+  // An argument has stand-ins for any bytes that aren't UTF-8, which mustn't reach an ad.
+  typed = system.raw_name_bytes(try argument)
+  name = typed.utf8() else fail Failure.bad_input("--brand: the name isn't UTF-8 text")
+  brand.read(name) catch flaw { fail Failure.bad_input("--brand: the name {flaw.phrase}") }
 }
 
 fn upload_path(folder: Path) -> Path { "{folder}/upload.csv" }

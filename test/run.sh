@@ -43,6 +43,10 @@ cmp out summary
 expect_exit 2 "$PROGRAM" missing --data data.csv --limits limits.csv --out ads
 expect_text err 'no such file or folder'
 
+expect_exit 2 "$PROGRAM" copy.txt --data data.csv --limits limits.csv --out ads \
+  --brand "$(printf 'Caf\351')"
+expect_text err "--brand: the name isn't UTF-8 text"
+
 expect_exit 3 "$PROGRAM" copy.txt --data data.csv --limits limits.csv --out expected
 expect_text err 'adcopy: expected'
 
