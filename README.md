@@ -195,45 +195,52 @@ NAME is trimmed, and otherwise used as written. It has no slots, and brackets ar
 that's blank, or has a brace or a control character, is a mistake.
 
 ## How sure it is
-**Proved,** from the inputs as they were read to the bytes of the two outputs:
+**Proved,** from the inputs as they were read to the bytes of the two outputs. Here a *line* is one of
+an ad's headlines or descriptions.
 - Every ad is made once for each data row and each of its placements, in that order. `--only`
   takes away the other placements, and changes nothing else in the copy.
 - Each line is the writer's earliest wording for that field that fits, whole, with every slot filled.
-  An ad is withheld just if a data slot in the layout has no value in its row or, after the earlier
-  fields' choices, a field has none that fits. With the standard columns, only the second can happen.
+- An ad is withheld if a field has no wording that fits after the earlier fields' choices, or if its
+  row has no value for a data slot in your layout. Nothing else withholds it.
 - No line, and no ad's small print, is longer than its placement allows. That includes Description 1
   with the small print inside it, and Headline 1 with the brand.
-- Where small print goes inside Description 1, what the earlier fields add never leaves that
-  description without a wording that fits.
-- An ad has just the small print that its lines call for, whole and filled in. A line calls for it by
-  a `[NAME]`, or by a `when:` phrase that the rules above find.
+- Where small print goes inside Description 1, the earlier fields never add so much that none of its
+  wordings fits.
+- An ad has all the small print that its lines call for, whole and filled in, and no other. A line
+  calls for it by a `[NAME]`, or by a `when:` phrase that the rules above find.
 - A phrase that's in the line letter for letter is always found, unless it starts with a digit
-  straight after another.
-- Setting accents aside never loses a phrase that's found with them.
-- The phrases picked for a warning are just those that find no wording in any row, in the copy's
-  order.
+  straight after another. Ignoring accents never hides a phrase that would otherwise be found.
+- A `when:` is picked for a warning if it finds no wording in any row, and only then. They're picked
+  in the copy's order.
 - No two of an ad's headlines are the same, with the brand or without.
-- The brand has no say in which wordings are chosen, or which ads are withheld. An exported ad's
-  Headline 1 gets ` | ` and the whole name unless one of the four reasons above applies, and no other
-  line does. So it never brings in an offer without its small print. Each ad that got it is counted
-  once.
+- The brand has no say in which wordings are chosen, or which ads are withheld.
+- An exported ad's Headline 1 gets ` | ` and the whole brand, unless one of
+  [the four reasons](#the-clients-name) applies. No other line gets it. It never brings in a `when:`
+  phrase without its small print, and each ad that got it is counted once.
 - The table has a row for each ad that wasn't withheld, and no other. Each cell is in quotes, under
   its own heading, with every slot filled.
 - Whatever the layout, each line has just one column, and the row has all the ad's small print, whole.
   That's in its own column if there is one, and otherwise at the end of Description 1.
-- The proof sheet has an entry for just the ads that were withheld or needed a fallback. It lists
-  each wording that was passed over, or a column that couldn't be filled, with a reason that's true.
-  It shows each line as exported. Its totals count each ad once.
+- The proof sheet has an entry for each ad that was withheld or needed a fallback, and no other. It
+  lists each wording that was passed over, or a column that couldn't be filled, with a reason that's
+  true. It shows each line as exported. Its totals count each ad once.
 
-**Where the proofs stop.** Phrases and headlines are compared after case, form, invisible characters
-and runs of spaces have been evened out, and phrases are also compared without their accents. The
-brand is looked for after the same evening out as headlines. The proofs take those steps as given, so
-"letter for letter" means after evening out. They also take as given which characters are wide,
-letters or digits. They say nothing of a run that crashes or runs out of memory.
+**Where the proofs stop.**
+- An offer is known only by its `[NAME]` or a `when:` phrase, and only in a line. One that's spelled
+  another way gets no small print. Nor does one inside small print, or in a layout's cell that has no
+  copy slot.
+- Before texts are compared, they're *evened out*: differences of case, width or other form, invisible
+  characters and runs of spaces are removed. For a `when:` phrase, so are accents. The rules on
+  phrases, repeated headlines and the brand are proved of the evened-out texts. Evening out is only
+  tested.
+- For headlines and the brand, evening out misses the Turkish İ and ı, and capitals that drop an
+  accent. So one ad can have both "İndirim" and "İNDİRİM", and "İSTİKBAL" can get the brand "İstikbal".
+- Which characters are wide, letters or digits isn't proved.
+- Nothing is proved of a run that crashes or runs out of memory.
 
 **Checked by a type,** at run time where need be: no wording or small print contains a brace, and no
-slot, town or product is filled with a spreadsheet error. That each `[NAME]` names some small print
-is checked as the copy is read, and again whenever the wording is used.
+data cell that's one of the ten spreadsheet errors fills a slot, or is a town or a product. That each
+`[NAME]` names some small print is checked as the copy is read, and again whenever the wording is used.
 
 **Only tested:**
 - Reading the input files, including which cells have no value, and why. Drawn wordings and tables
@@ -242,8 +249,8 @@ is checked as the copy is read, and again whenever the wording is used.
   by its name.
 - Reading the NAME of `--brand`, and printing the line with its count.
 - That the proof sheet lists every column that a row can't fill, if there are several.
-- Evening out case and form, which is tried on every character but the Turkish ı, and telling where
-  one number ends and the next begins.
+- Evening out case and form, which is tried on every character but ı, by Unicode's rules and not
+  Turkish ones, and telling where one number ends and the next begins.
 - Taking off accents and reading ı as i, which is tried on every letter and mark.
 - Printing the warnings: their words, their line numbers, and that only a run that wrote both files
   gives any.
