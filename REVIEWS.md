@@ -71,3 +71,92 @@ Something is left out, and only a count shows it:
 - Under `when: free`, `--brand "Freeman's"` is left off each ad that lacks that small print. This is
   an open question in NOTES.md.
 - `--only search --only banner` makes just the banner's ads.
+
+## 2027-01-08, a second review, of 266a132
+The code is the same as above, and nothing listed there is repeated. Five more bugs, each on unusual
+input. The first two give a wrong answer with no warning, and the others refuse a sound run.
+
+### What I tried, on the built program
+- Paths: links at each output and on the way to an input, `.` and `..`, odd names, pipes, a write
+  that fails halfway, a locked folder, and the table fed back in as the data.
+- Options in other orders, given twice, and with values that look like options.
+- 15 phrases in 9 scripts, each with 137,000 characters in turn just before it and just after it.
+- 20,000 randomly damaged copies of example/. None crashed, exported a brace or a ragged table, or
+  wrote anything after a mistake.
+- Time with short and long lines, in six languages. 200,000 Vietnamese ads with 30 headline and 20
+  description wordings and 30 phrases took 42 seconds, where README.md says about 30. Also 5,000
+  placements, a million blank rows, and a cell with a million accents, each in under a second.
+
+### Bugs, worst first
+The limits are as above, and each run is `tmp/main copy.txt --data data.csv --limits limits.csv`.
+
+**1. Through links, a run leaves its proof sheet beside the last run's table.**
+
+    printf 'ad: a\nheadline: {product} from {price} in {town}\nor: {product} from {price}\n' > copy.txt
+    printf 'town,product,price\nBury St Edmunds,Sofas,£199\n' > data.csv
+
+Run with `--out ads/live`, and then `ln -s live/upload.csv live/proof.txt ads/`. Change the price to
+£299, and run with `--out ads`.
+- Right: both files in ads/live are replaced, or neither is. NOTES.md says that even a run that's cut
+  short never leaves an upload.csv "beside another run's proof.txt".
+- Seen: exit code 0. ads/live/proof.txt shows "Sofas from £299", but ads/live/upload.csv still has
+  "Sofas from £199". So the writer approves one price and uploads another. The link ads/upload.csv
+  has become a plain file, while ads/proof.txt is still a link.
+- The links have to lead to somewhere inside `--out`. Those that lead out of it are refused.
+
+**2. A Korean offer loses its small print when ㄳ follows it.** ㄳ is informal for "thanks".
+
+    printf 'small print: s\ntext: 조건 적용\nwhen: 무료\nad: a\nheadline: {offer}\n' > copy.txt
+    printf 'town,product,offer\n서울,소파,배송 무료\n서울,침대,배송 무료ㄳ\n' > data.csv
+
+- Right: both ads have "조건 적용". 무료 is in each letter for letter, and ㄳ is a character of its own
+  on screen. README.md says that a phrase counts inside a longer word, and SPEC.md that an offer never
+  appears without its small print.
+- Seen: "배송 무료ㄳ" is exported with none, and with no warning. The same goes for ㄵ, ㄶ, ㄺ, ㄻ, ㄼ,
+  ㄽ, ㄾ and ㄿ. "무료ㅋㅋ" is found.
+
+**3. With `--out .`, an input that's a link to another folder is refused.** Share one limits file
+among clients by `ln -s ../house/limits.csv .`, and run with `--out .`.
+- Right: the ads, as with `--out ads`, which reads the same link. No input would be overwritten.
+- Seen: exit code 2 and `adcopy: limits.csv: access is denied`, after a paragraph that tells the
+  copywriter to edit package.stet. An input inside a linked folder is refused too.
+
+**4. Case does matter in a Turkish or Greek name.** The data has a column `Fiyat`, and the copy is
+`ad: a` and `headline: {FİYAT}`.
+- Right: the slot is filled. README.md says that case doesn't matter in the names of columns,
+  placements and small print, with no exception.
+- Seen: exit code 2 and `the data table has no column for {FİYAT}`. `{ΤΙΜΗ}` misses `Τιμή` too, and
+  `[İNDİRİM]` misses `small print: İndirim`. This is like the first review's bug 2, but for names.
+
+**5. `--out ads/.` is refused,** even where the folder ads exists.
+- Right: both files in ads, as with `--out ads/` or `--out .`.
+- Seen: exit code 3, with a message that names no path: `adcopy: (an invalid path, such as one with a
+  name that's empty, . or .., or contains a slash): the path or the operation is invalid`.
+
+### Gaps, for the owner to decide
+I saw each of these. README.md and NOTES.md allow them or say nothing, but they could hurt.
+
+Rows are lost, with exit code 0:
+- Ditto marks in a hand-typed table, as in `Diss,Beds,"` above `Bath,Rugs,"`, are read as one quoted
+  cell. If no slot uses that column, Bath gets no ad, and the proof sheet doesn't mention it.
+- `--data north.csv --data south.csv` makes only the south's ads.
+
+An offer goes out without its small print, with no warning if the phrase finds another wording:
+- `when: don't pay` misses "Don´t pay" and "Donʼt pay", and `55" TV` misses "55” TV".
+- `free Comfort pillow` misses "Free Comfort™ pillow".
+- `مجاني` misses "مجّاني" and the stretched "مجـاني", `50%` is missed as "٥٠٪" or "50٪", and
+  `חצי מחיר` misses "חצי־מחיר", with the Hebrew hyphen. `wysyłka` is missed as "WYSYLKA".
+- README.md says that `when: {price}` "catches every line that quotes the price". It misses
+  `{product}{price}` where the product ends in a digit, as in "ＰＳ５49980円".
+- "Half price 【sale】" in the copy, and "Half price [sale]" in a data cell, are exported as written.
+
+Wrong text is exported, with exit code 0:
+- A layout's `Headline 2,{product}` gives a row the same headline twice when Headline 1 falls back to
+  `{product}`. README.md warns only of offers and length in such a cell.
+- "﹛product﹜ in ﹛town﹜", with the small braces of Traditional Chinese, is exported as written,
+  though full-width braces are refused.
+- Commenting out a `description:` line makes its `or:` lines fallbacks of the headline above.
+- An unknown column in the limits is ignored, so a `headline 2` of 15 lets 23 characters through.
+- The cells `########` and `Err:502` fill slots (settled), and so does `Loading...`.
+
+And `--brand ATM` is left off "Sofa™ sale", as if that headline had the name.
