@@ -1,12 +1,7 @@
 # Notes
 
 ## Open questions
-The ticket for `--brand` gives two reasons to leave Headline 1 as it is. Rules 4 and 6 add two more.
-- What if the brand brings in an offer, as "Freeman's" does under `when: free`? For now it's added
-  only to ads that already have that small print. The other way is to attach the small print where
-  there's room, but that changes more than Headline 1.
-- What if the brand would make Headline 1 the same as another, as with "Sofas" and "Sofas | Alder's"?
-  For now it's left off that ad.
+None.
 
 ## Rules that must always hold
 1. Each field uses my earliest wording that fits, and an ad is withheld only if a field has none, or
@@ -30,7 +25,7 @@ The ticket for `--brand` gives two reasons to leave Headline 1 as it is. Rules 4
     a fallback or costs me an ad.
 
 ## Other rules
-The owner has settled the first eleven.
+The owner has settled the first thirteen.
 - "Fits" means more than length. A wording is also passed over if one of its slots has no value, if
   it repeats an earlier headline, or if its small print can't be attached.
 - An earlier field never gives way to a later one, except to leave Description 1 room for small print
@@ -47,6 +42,9 @@ The owner has settled the first eleven.
 - `cashback` doesn't find "cash back".
 - The list of spreadsheet errors doesn't grow, so `#NV` is exported as written.
 - Nothing in upload.csv is escaped for a spreadsheet.
+- The brand is left off where it would repeat a headline, or bring in an offer whose small print the
+  ad lacks. Small print is never attached for the brand's sake.
+- The brand isn't a wording, so a `when:` that finds only the brand is still warned of.
 - Length counts code points, so a separate accent and each part of a joined emoji count too. The
   selector that turns ❤ into a picture counts as 1, and so does each of a flag's two letters.
 - Headlines are the same if they differ only in case, invisible characters or a character's form,
@@ -93,6 +91,5 @@ The owner has settled the first eleven.
   withheld ad's Description 1 is shown with the small print so far.
 - The brand is looked for in Headline 1 as headlines are compared. So width, invisible characters and
   runs of spaces make no difference, but accents, ’ for ' and the Turkish ı do.
-- The brand isn't a wording, so a `when:` that finds only the brand is still warned of.
 - The brand is trimmed before it's checked, like a cell. One that's all invisible is blank, and a
   full-width brace is a brace. One that isn't UTF-8 is a mistake too.
