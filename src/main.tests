@@ -215,6 +215,15 @@ test "a minus sign counts as a hyphen in an offer" with scenarios {
   })
 }
 
+test "an offer keeps its small print however its fraction is written" with scenarios {
+  phrase = each("1/2 price", "½ price", "1\u{2044}2 price")
+  with_inputs(() => {
+    offers: [Str] = ["½ price Sofas", "1\u{2044}2 price Beds", "1/2 price Sofas"]
+    expect_small_print([phrase], offers)
+    expect_none_found([phrase], ["¼ price Rugs", "11/2 price Cots"])
+  })
+}
+
 test "only accents are set aside in finding a phrase" with scenarios {
   with_inputs(() => {
     expect_none_found(["ハ", "하", "कम", "free"], ["パ", "한", "काम", "Golf réels"])
@@ -236,6 +245,14 @@ test "a hyphen or a missing space makes a different headline" with scenarios {
     expect run_campaign("ad: a\nheadline: {headlines}\nor: Visit us", "town,product\nEly,Sofas")
       == CommandResult { stdout: "1 ad exported, 1 with fallbacks. 0 ads withheld.\n" }
     expect exported() == ["Half price|Half-price|Halfprice|Visit us|"]
+  })
+}
+
+test "a fraction sign repeats a headline that has it typed out" with scenarios {
+  with_inputs(() => {
+    expect run_campaign("ad: a\nheadline: 1/2 price\nheadline: ½ price\nor: Shop now", sofas)
+      == CommandResult { stdout: "1 ad exported, 1 with fallbacks. 0 ads withheld.\n" }
+    expect exported() == ["1/2 price|Shop now|"]
   })
 }
 
