@@ -130,6 +130,55 @@ test "two digits are one number just if they look alike" {
   }
 }
 
+// Each sign's value, as a keyboard types it. Unicode's own spelling has another slash.
+const fractions: [(Char, Str)] = [
+  ('¼', "1/4"),
+  ('½', "1/2"),
+  ('¾', "3/4"),
+  ('⅐', "1/7"),
+  ('⅑', "1/9"),
+  ('⅒', "1/10"),
+  ('⅓', "1/3"),
+  ('⅔', "2/3"),
+  ('⅕', "1/5"),
+  ('⅖', "2/5"),
+  ('⅗', "3/5"),
+  ('⅘', "4/5"),
+  ('⅙', "1/6"),
+  ('⅚', "5/6"),
+  ('⅛', "1/8"),
+  ('⅜', "3/8"),
+  ('⅝', "5/8"),
+  ('⅞', "7/8"),
+  ('⅟', "1/"),
+  ('↉', "0/3"),
+]
+
+test "two ways of writing a fraction are the same just if they have the same numbers" {
+  var spellings = List<(Text, Str)>()
+  for (sign, value) in fractions {
+    spellings.push(("{sign}", value))
+    for slash in ["/", "\u{2044}", "\u{ff0f}"] {
+      spellings.push((value.replace("/", slash), value))
+    }
+  }
+
+  for (left, left_value) in spellings {
+    for (right, right_value) in spellings {
+      (text, phrase) = ("{left} off", "{right} off")
+      is_same = left_value == right_value
+      expect (text, phrase, gets_small_print(text, phrase)) == (text, phrase, is_same)
+      expect (text, phrase, comparison_key(text) == comparison_key(phrase))
+        == (text, phrase, is_same)
+    }
+  }
+}
+
+test "a fraction doesn't join the whole number before it" {
+  expect comparison_key("1½ seats") == comparison_key("1 1/2 seats")
+  expect comparison_key("1½ seats") != comparison_key("11/2 seats")
+}
+
 test "accents and punctuation tell texts apart" {
   expect comparison_key(each("cafe sale", "café sale!")) != comparison_key("café sale")
 }
