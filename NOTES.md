@@ -48,13 +48,13 @@ The owner has settled the first thirteen.
 - Length counts code points, so a separate accent and each part of a joined emoji count too. The
   selector that turns ❤ into a picture counts as 1, and so does each of a flag's two letters.
 - Headlines are the same if they differ only in case, invisible characters or a character's form,
-  such as its width. A run of spaces counts as one space. The rules for finding a `when:` phrase
-  don't apply, so "Half price", "Half-price" and "Halfprice" are three headlines, and "Réduction"
-  and "REDUCTION" are two. Descriptions may repeat.
+  such as its width, or ½ for 1/2. A run of spaces counts as one space. The rules for finding a
+  `when:` phrase don't apply, so "Half price", "Half-price" and "Halfprice" are three headlines, and
+  "Réduction" and "REDUCTION" are two. Descriptions may repeat.
 - ß is the same as ss, in a headline or a `when:` phrase, since the capitals of both are SS.
 - Two digits are one number if both are ordinary, of any width, or both raised, lowered or circled.
   Any others, and those in signs such as ⑩, ½ and ㎡, are read with a space between, in a headline
-  or a `when:` phrase. So "10²" and "102" are two headlines.
+  or a `when:` phrase. So "10²" and "102" are two headlines, and "1½" is "1 1/2".
 - An accent that's typed separately is set aside wherever it stands, even on a digit. A sign that
   isn't a letter, such as ≠ or ´, stays whole. A phrase that's nothing but accents keeps them.
 - The accent under the Greek ᾳ is a letter in capitals, so `ᾠδή` finds both "ΩΔΗ" and "ΩΙΔΗ".

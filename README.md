@@ -67,6 +67,8 @@ order they're written. If nothing fits one, that ad is withheld.
 - Case, invisible characters and a character's form, such as its width, make no difference. The
   hyphen -, the dashes U+2010 to U+2015 and the minus sign U+2212 all count as the same hyphen, and
   ‘ and ’ count as '.
+- A fraction sign, or the fraction slash U+2044, counts as typed with a /. So `1/2 price` finds
+  "½ price", and the reverse.
 - Accents make no difference, and the dotless ı counts as i, so `indirim` finds "İNDİRİM" and
   `réduction` finds "REDUCTION". The price is that `kış` also finds "kişi". An accent is any of the
   marks U+0300 to U+036F, typed separately or as part of a letter. Other marks count: `ハ` doesn't

@@ -58,7 +58,10 @@ fn fold(text: Str) -> Text {
   }
 
   // Full folding knows that the capitals of ß are SS. It may leave an accent apart from its letter.
-  unicode.nfc(unicode.fold_full(unicode.nfkc(visible)))
+  folded = unicode.nfc(unicode.fold_full(unicode.nfkc(visible)))
+
+  // NFKC spells ½ with the fraction slash.
+  folded.replace("\u{2044}", "/")
 }
 
 // NFKC turns ①, ² and ㎡ into plain digits, which mustn't join the number beside them.
