@@ -1,5 +1,6 @@
 // These tests run the real main on a simulated machine.
 import csv
+import unicode
 import server/scenarios { CommandResult, check_concurrent, read_file, run_command, write_file }
 
 const command = "copy.txt --data data.csv --limits limits.csv --out out"
@@ -221,6 +222,13 @@ test "an offer keeps its small print however its fraction is written" with scena
     offers: [Str] = ["½ price Sofas", "1\u{2044}2 price Beds", "1/2 price Sofas"]
     expect_small_print([phrase], offers)
     expect_none_found([phrase], ["¼ price Rugs", "11/2 price Cots"])
+  })
+}
+
+test "a Korean offer keeps its small print before a letter that stands alone" with scenarios {
+  with_inputs(() => {
+    expect_small_print(["무료"], ["배송 무료ㄳ", "배송 무료ㄵ", "배송 무료ㄿ", "무료ㅋㅋ"])
+    expect_none_found(["무료"], ["무룡 가구", "무룡 가구ㄳ", unicode.nfd("무룡 가구")])
   })
 }
 
