@@ -107,6 +107,55 @@ test "nothing but a digit can hide the offer that follows it" {
   }
 }
 
+// The phrases end in a syllable, a consonant and two letters that can all take something more.
+test "no separate character can hide the offer that it follows" {
+  set_time_limit(120s)
+  phrase = each("무료", "ㅋ", "free", "ハ")
+  for code in 0x20..0x20000 {  // No later character joins another.
+    c = Char.of(u32(code)) else continue
+    if unicode.category(c) is :unassigned | :private_use { continue }
+    text = template.read_value("{phrase}{c}") catch _ { continue }  // No wording can contain it.
+    if unicode.grapheme_count(text) == unicode.grapheme_count(phrase) { continue }
+    expect (code, gets_small_print(text, phrase)) == (code, true)
+  }
+}
+
+// Evening out could join some of these to their neighbors, or put a space between them.
+const joinable: [Str] = [
+  "료",
+  "\u{1105}\u{116d}",
+  "ㅋ",
+  "ㅠ",
+  "ㄳ",
+  "\u{ffa3}",
+  "㉠",
+  "\u{115f}\u{1160}\u{11aa}",
+  "é",
+  "ı",
+  "²",
+  "½",
+  "´",
+]
+
+test "an offer is found between any separate characters, unless it starts inside a number" {
+  set_time_limit(120s)
+  for before in joinable {
+    for phrase in joinable {
+      if before == "²" and phrase == "²" { continue }
+      for after in joinable {
+        text = "{before}{phrase}{after}"
+        if unicode.grapheme_count(text) < 3 { continue }
+        expect (text, phrase, gets_small_print(text, phrase)) == (text, phrase, true)
+      }
+    }
+  }
+}
+
+test "beside a Korean letter that stands alone, case, accents and form still make no difference" {
+  (text, phrase) = each(("CAFÉ 무료ㄳ", "cafe 무료"), ("1²ㅋㅠ", "1 2ㅋ"), ("ㅁㅜㄹㅛ", "무료"))
+  expect gets_small_print(text, phrase)
+}
+
 // A reader takes digits for one number if they look alike, whatever their width.
 table Numerals | digits: Str            | look: Str {
   plain        | "0123456789"           | "plain"
