@@ -13,7 +13,9 @@ None.
    with no copy slot have no limit.
 4. An offer never appears without its small print, whatever its case or accents and however it's
    spaced or hyphenated, within README.md's rules for finding a phrase. Setting accents aside never
-   loses an offer that would be found with them. A layout's cells with no copy slot aren't searched.
+   loses an offer that would be found with them. A phrase that a line shows letter for letter is
+   found, whatever separate character follows it, unless it starts in the middle of a number. A
+   layout's cells with no copy slot aren't searched.
 5. No exported ad has an unfilled slot. No slot of it, of its small print or of its row is filled
    with a spreadsheet error from the data.
 6. No exported ad has the same headline twice.
@@ -58,6 +60,9 @@ The owner has settled the first thirteen.
 - An accent that's typed separately is set aside wherever it stands, even on a digit. A sign that
   isn't a letter, such as ≠ or ´, stays whole. A phrase that's nothing but accents keeps them.
 - The accent under the Greek ᾳ is a letter in capitals, so `ᾠδή` finds both "ΩΔΗ" and "ΩΙΔΗ".
+- Korean letters that stand alone are read both apart and as the syllable they'd spell, so `무료`
+  finds "ㅁㅜㄹㅛ" as well as "무료ㄳ". Headlines are compared only as syllables.
+- The half-width marks ﾞ and ﾟ aren't separate characters, so `ハ` doesn't find "ﾊﾟ".
 - Around a gap in a `when:` phrase or a wording, letters and digits are those of any script, and a
   mark such as a vowel sign counts as a letter. Only 0 to 9 keep a phrase from starting mid-number.
 - If a `when:` phrase starts or ends with several hyphens, only the outermost has to be there.

@@ -80,6 +80,8 @@ order they're written. If nothing fits one, that ad is withheld.
   digits. So `0% APR` finds "0 % APR", but `free` doesn't find "Golf reels", and `cashback` doesn't
   find "cash back".
 - A hyphen at either end of the phrase isn't a gap, and has to be there: `-20%` doesn't find "20%".
+- A phrase that a line shows letter for letter is found whatever separate character follows it, so
+  `무료` finds "무료ㄳ". It doesn't find "무룡", whose last syllable is another.
 - A phrase counts inside a longer word ("free" in "Freeport"), but one that starts with a digit
   doesn't count straight after another. `0% APR` is found in "£299 0% APR", but not in "10% APR".
 - A decimal point isn't part of a number. `0% APR` finds "5.0% APR", so that it can't miss

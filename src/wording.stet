@@ -44,21 +44,26 @@ pub type Draft = ready(Wording) | unfilled(Unfilled) | unfilled_notice(name: Tex
 // form of a character, such as its width.
 pub fn comparison_key(text: Str) -> Text {
   // ASCII has no invisible characters or other forms.
-  folded = if text.is_ascii() { text.lower_ascii() } else { fold(text) }
-  unicode.words(folded).join(" ")
+  single_spaced(if text.is_ascii() { text.lower_ascii() } else { fold([text]) })
 }
 
-fn fold(text: Str) -> Text {
-  var visible = "", previous = ' '
-  for c in text.chars {
-    if unicode.is_default_ignorable(c) { continue }
-    if are_separate_numbers(previous, c) { visible.push(' ') }
-    visible.push_char(c)
-    previous = c
-  }
+fn single_spaced(text: Str) -> Text { unicode.words(text).join(" ") }
 
-  // Full folding knows that the capitals of ß are SS. It may leave an accent apart from its letter.
-  folded = unicode.nfc(unicode.fold_full(unicode.nfkc(visible)))
+// No character is joined to one in another of the text's pieces.
+fn fold(pieces: [Str]) -> Text {
+  var folded = "", previous = ' '
+  for piece in pieces {
+    var visible = ""
+    for c in piece.chars {
+      if unicode.is_default_ignorable(c) { continue }
+      if are_separate_numbers(previous, c) { visible.push(' ') }
+      visible.push_char(c)
+      previous = c
+    }
+
+    // Full folding knows that the capitals of ß are SS. It may part an accent from its letter.
+    folded.add(unicode.nfc(unicode.fold_full(unicode.nfkc(visible))))
+  }
 
   // NFKC spells ½ with the fraction slash.
   folded.replace("\u{2044}", "/")
@@ -99,6 +104,7 @@ fn readings_with_key(text: Str, key: Str) -> Readings {
 
   var readings: Readings = [Searchable(key)]
   if text.is_ascii() { return readings }
+  add_unjoined_reading(edit readings, text)
   bare = accents.remove(text)
   if bare != text { add_reading(edit readings, bare) }
 
@@ -110,9 +116,33 @@ fn readings_with_key(text: Str, key: Str) -> Readings {
   readings
 }
 
-// Nothing is left of a phrase that's all accents, and an empty one would be found everywhere.
 fn add_reading(edit readings: Readings, bare: Str) {
-  key = comparison_key(bare)
+  add_key(edit readings, comparison_key(bare))
+  add_unjoined_reading(edit readings, bare)
+}
+
+// NFKC makes one syllable of 료 and a ㄳ after it, which a reader sees as two characters.
+fn add_unjoined_reading(edit readings: Readings, text: Str) {
+  if has_lone_korean_ending(text) {
+    add_key(edit readings, single_spaced(fold(unicode.graphemes(text).list())))
+  }
+}
+
+// A vowel or a final consonant that stands alone, in any form. Folding a character at a time is
+// slow, and NFKC joins no other separate character to the one before.
+fn has_lone_korean_ending(text: Str) -> Bool {
+  var is_in_syllable = false
+  for c in text.chars {
+    if c is 'ㄳ' | 'ㄵ' | 'ㄶ' | 'ㄺ'..='ㄿ' | 'ㅏ'..='ㅣ' | '\u{ffa3}'..='\u{ffdc}' { return true }
+    if c is '\u{1161}'..='\u{11c2}' and not is_in_syllable { return true }
+    is_in_syllable = c is '\u{1100}'..='\u{115e}' | '\u{1161}'..='\u{11a7}'
+  }
+
+  false
+}
+
+// Nothing is left of a phrase that's all accents, and an empty one would be found everywhere.
+fn add_key(edit readings: Readings, key: Str) {
   if not key.is_empty() { _ = readings.push_unique(Searchable(key)) }
 }
 
