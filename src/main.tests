@@ -1,5 +1,6 @@
 // These tests run the real main on a simulated machine.
 import csv
+import file_details
 import unicode
 import server/scenarios { CommandResult, check_concurrent, read_file, run_command, write_file }
 
@@ -126,6 +127,32 @@ test "whatever fails, an upload table is whole and is beside its own proof sheet
       expect now == after
     } else {
       expect now.0 is none or now == before or now == after
+    }
+  })
+}
+
+fn run_priced(price: Str, folder: Str) -> CommandResult {
+  write_file("copy.txt", "ad: a\nheadline: \{product} from \{price} in \{town}\nor: From \{price}")
+  write_file("data.csv", "town,product,price\nEly,Sofas,{price}")
+  run_command("copy.txt --data data.csv --limits limits.csv --out {folder}")
+}
+
+fn outputs_in(folder: Str) -> (Text?, Text?) {
+  (read_file("{folder}/upload.csv"), read_file("{folder}/proof.txt"))
+}
+
+test "outputs that are links are refused, and nothing is written" with scenarios {
+  with_inputs(() => {
+    expect run_priced("£199", "ads/live").exit_code == 0
+    before = outputs_in("ads/live")
+    file_details.make_symlink("live/upload.csv", "ads/upload.csv")
+    file_details.make_symlink("live/proof.txt", "ads/proof.txt")
+
+    result = run_priced("£299", "ads")
+    expect outputs_in("ads/live") == before
+    expect result == CommandResult {
+      exit_code: 3,
+      stderr: "adcopy: ads/upload.csv is a link. Remove it, or choose another --out\n",
     }
   })
 }
