@@ -157,6 +157,51 @@ test "outputs that are links are refused, and nothing is written" with scenarios
   })
 }
 
+// What may stand at an output's name in ads, when ads/live has an earlier run's files.
+type Occupant = nothing | file | hard_link | link | crossed_link | sibling_link | dangling_link
+
+fn Occupant.place(self, name: Str, other_name: Str) {
+  match self {
+    :nothing => {}
+    :file => io.copy_file("ads/live/{name}", "ads/{name}")
+    :hard_link => file_details.make_hard_link("ads/live/{name}", "ads/{name}")
+    :link => make_link(name, "live/{name}")
+    :crossed_link => make_link(name, "live/{other_name}")
+    :sibling_link => make_link(name, other_name)
+    :dangling_link => make_link(name, "live/gone")
+  }
+}
+
+fn make_link(name: Str, target: Str) {
+  file_details.make_symlink_below(io.Folder.open_to_edit("ads"), name, target)
+}
+
+test "with any links, each folder has both of a run's files or is left as it was" with scenarios {
+  (table, sheet) = (each(Occupant.all), each(Occupant.all))
+  with_inputs(() => {
+    expect run_priced("£299", "fresh").exit_code == 0
+    expect run_priced("£199", "ads/live").exit_code == 0
+    table.place("upload.csv", "proof.txt")
+    sheet.place("proof.txt", "upload.csv")
+    (before, live) = (outputs_in("ads"), outputs_in("ads/live"))
+
+    exit_code = run_priced("£299", "ads").exit_code
+    expect outputs_in("ads/live") == live or outputs_in("ads/live") == outputs_in("fresh")
+    expect outputs_in("ads") == if exit_code == 0 { outputs_in("fresh") } else { before }
+    if [table, sheet].all(it => it is :nothing | :file | :hard_link) { expect exit_code == 0 }
+  })
+}
+
+test "--out may itself be a link to a folder" with scenarios {
+  with_inputs(() => {
+    expect run_priced("£299", "fresh").exit_code == 0
+    expect run_priced("£199", "live").exit_code == 0
+    file_details.make_symlink("live", "ads")
+    expect run_priced("£299", "ads").exit_code == 0
+    expect outputs_in("live") == outputs_in("fresh")
+  })
+}
+
 // Runs the command with one placement, which has `room` for small print.
 fn run_campaign(copy_lines: Str, data_lines: Str, room: Int = 0) -> CommandResult {
   write_file("copy.txt", copy_lines)
