@@ -25,6 +25,7 @@ None.
    whole.
 10. The brand is added whole or not at all, and only to an exported ad's Headline 1. It never causes
     a fallback or costs me an ad.
+11. No run leaves its proof sheet beside another run's table, with links or without.
 
 ## Other rules
 The owner has settled the first thirteen.

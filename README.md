@@ -117,6 +117,10 @@ escaped for a spreadsheet, which may run a cell that starts with = or - as a for
       Headline 1: Oak dining tables near you
         not "Oak dining tables in Bury St Edmunds": its length is 36, and the limit is 30
 
+If upload.csv or proof.txt is a symbolic link, the run is refused with exit code 3, and writes nothing.
+Give `--out` the folder that the link leads to. That folder may itself be reached through a link. A
+hard link is replaced by a new file, so its other name keeps the old contents.
+
 | Exit code | Meaning |
 |-|-|
 | 0 | Every ad was exported. |
@@ -261,6 +265,6 @@ data cell that's one of the ten spreadsheet errors fills a slot, or is a town or
 - Which characters are wide, by examples.
 - The order of one line's pieces of small print, that the standard columns have none to spare, and
   that a CSV reader gets its cells back.
-- Exit codes, and saving the two files, through crashes and simultaneous runs.
+- Exit codes, and saving the two files, through crashes, simultaneous runs and links.
 - That the steps work together. Both outputs are compared, byte for byte, with a plain model's, for
   drawn campaigns of several ads, rows and placements, with and without each option.

@@ -3,6 +3,7 @@
 //
 // This is the only module that uses files.
 import cli
+import file_details
 import io
 import system
 import ./brand { Brand }
@@ -60,11 +61,20 @@ fn refuse_to_overwrite(input: cli.File, folder: Path) {
   }
 }
 
+// A link would send one of the two files to another folder, or leave an old one there.
+fn refuse_link(output: Path) {
+  if file_details.metadata(output, follow: false)?.kind == some(:link) {
+    fail Failure.write_failed("{output} is a link. Remove it, or choose another --out")
+  }
+}
+
 // The old table goes first and the new one comes last, so that wherever a run stops, nobody can
 // approve one run's proof sheet and upload another's table.
 fn save(folder: Path, expansion: Expansion) {
   io.make_folders(folder)
   _lock = io.lock("{folder}/")
+  refuse_link(upload_path(folder))
+  refuse_link(proof_path(folder))
   io.remove(upload_path(folder))
   io.save_with(proof_path(folder), add => expansion.proof_sheet.write(add))
   io.save(upload_path(folder), expansion.upload.text)
@@ -99,7 +109,7 @@ fn run(options: Options) -> u8 {
   if options.layout is some(input) { refuse_to_overwrite(input, folder) }
 
   expansion = expand.all(copy_deck, client.listings, upload_layout, client_brand)
-  save(folder, expansion) catch e { fail Failure.write_failed("{e.unquoted()}") }
+  save(folder, expansion) catch io.Error(e) { fail Failure.write_failed("{e.unquoted()}") }
   for trigger in expansion.unused { warn_of_unused(options.deck, trigger) }
   Console.print(expansion.proof_sheet.summary())
   if client_brand is not none {

@@ -50,5 +50,12 @@ expect_text err "--brand: the name isn't UTF-8 text"
 expect_exit 3 "$PROGRAM" copy.txt --data data.csv --limits limits.csv --out expected
 expect_text err 'adcopy: expected'
 
+ln -s ads/upload.csv ads/proof.txt new/
+printf 'ad: changed\nheadline: {product}\n' > changed.txt
+expect_exit 3 "$PROGRAM" changed.txt --data data.csv --limits limits.csv --out new
+expect_text err 'adcopy: new/upload.csv is a link'
+cmp expected new/ads/upload.csv
+cmp warned/proof.txt new/ads/proof.txt
+
 expect_exit 0 "$PROGRAM" --help
 expect_text out usage
