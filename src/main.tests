@@ -873,3 +873,25 @@ test "a mistake in --brand is reported, and nothing is written" with scenarios {
     expect outputs() == (none, none)
   })
 }
+
+test "an option that's given twice is a mistake, and nothing is written" with scenarios {
+  (name, more) = each(
+    ("--data", "--data south.csv"),
+    ("--data", "--data data.csv"),
+    ("--limits", "--limits=limits.csv"),
+    ("--out", "--out out"),
+    ("--only", "--only search --only banner"),
+    ("--layout", "--layout layout.csv --layout layout.csv"),
+    ("--brand", "--brand Ash --brand=Ash"),
+  )
+
+  with_inputs(() => {
+    write_campaign(just_product, sofas, "search,30,90,60,2\nbanner,23,45,0,1")
+    write_file("south.csv", "town,product\nBath,Rugs")
+    write_layout(`Title,{headline 1}`)
+    result = run_command("{command} {more}")
+    expect result.exit_code == 2 and result.stdout == ""
+    expect result.stderr.contains("{name} was given twice")
+    expect outputs() == (none, none)
+  })
+}
