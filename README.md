@@ -15,6 +15,7 @@ Two options, apart or together, give a table that a platform takes as it is:
 - `--layout FILE` gives upload.csv [your own columns](#your-own-columns).
 
 With or without them, `--brand NAME` puts [the client's name](#the-clients-name) on the first headline.
+Giving any option twice is a mistake, even with the same value.
 
 ## What it reads
 All the files are UTF-8. The tables are CSV with a header row, separated by commas, semicolons or

@@ -125,7 +125,7 @@ fn report_error(exit_code: u8, message: Str) -> u8 {
 }
 
 fn main() -> u8 {
-  options = cli.read<Options>("adcopy") catch e { return cli.report(e) }
+  options = cli.read<Options>("adcopy", reject_repeats: true) catch e { return cli.report(e) }
   run(options) catch failure {
     match failure {
       :bad_input(message) => report_error(2, message)
