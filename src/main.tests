@@ -336,12 +336,33 @@ test "a fraction sign repeats a headline that has it typed out" with scenarios {
   })
 }
 
-test "an accent, a dot or a minus sign makes a different headline" with scenarios {
+test "an ad is withheld if only a dot tells two of its headlines apart" with scenarios {
   with_inputs(() => {
     headlines = ["Réduction", "REDUCTION", "kış", "kiş", "−20%", "-20%"].join("\nheadline: ")
-    expect run_campaign("ad: a\nheadline: {headlines}", "town,product\nEly,Sofas")
-      == CommandResult { stdout: "1 ad exported, 0 with fallbacks. 0 ads withheld.\n" }
-    expect exported() == ["Réduction|REDUCTION|kış|kiş|−20%|-20%|"]
+    expect run_campaign("ad: a\nheadline: {headlines}", sofas) == CommandResult {
+      exit_code: 1,
+      stdout: "0 ads exported, 0 with fallbacks. 1 ad withheld.\n",
+    }
+
+    expect exported().is_empty()
+    expect_in_proof("Headline 4 has no wording that fits\n    not \"kiş\": it repeats")
+  })
+}
+
+test "a headline repeats another whatever its apostrophes and its kinds of i" with scenarios {
+  (first, second, shown) = each(
+    ("İndirim", "İNDİRİM", "Shop now"),
+    ("Kış", "KIŞ", "Shop now"),
+    ("Alder's", "Alder’s", "Shop now"),
+    ("Réduction", "REDUCTION", "REDUCTION"),
+    ("Half price", "Half-price", "Half-price"),
+    ("−20%", "-20%", "-20%"),
+  )
+
+  with_inputs(() => {
+    copy_lines = "ad: a\nheadline: {first}\nheadline: {second}\nor: Shop now"
+    expect run_campaign(copy_lines, sofas).exit_code == 0
+    expect exported() == ["{first}|{shown}|"]
   })
 }
 
@@ -826,6 +847,19 @@ test "--brand isn't added to a first headline that has the name" with scenarios 
     write_campaign(just_product, "town,product\nEly,Cashmere throws")
     expect run_branded("Ash") == branded(one_ad, "0 ads")
     expect exported() == ["Cashmere throws|"]
+  })
+}
+
+test "--brand isn't said twice over the form of an apostrophe" with scenarios {
+  with_inputs(() => {
+    write_campaign(
+      "{just_product}\nheadline: Sofas | Alder’s",
+      "town,product\nEly,Alder’s Sofas\nEly,Sofas\nEly,Beds",
+    )
+    expect run_branded("Alder's")
+      == branded("3 ads exported, 0 with fallbacks. 0 ads withheld.", "1 ad")
+    expect exported()
+      == ["Alder’s Sofas", "Sofas", "Beds | Alder's"].map(first => "{first}|Sofas | Alder’s|")
   })
 }
 
