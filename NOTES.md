@@ -51,9 +51,11 @@ The owner has settled the first thirteen.
 - Length counts code points, so a separate accent and each part of a joined emoji count too. The
   selector that turns ❤ into a picture counts as 1, and so does each of a flag's two letters.
 - Headlines are the same if they differ only in case, invisible characters or a character's form,
-  such as its width, or ½ for 1/2. A run of spaces counts as one space. The rules for finding a
-  `when:` phrase don't apply, so "Half price", "Half-price" and "Halfprice" are three headlines, and
-  "Réduction" and "REDUCTION" are two. Descriptions may repeat.
+  such as its width, or ½ for 1/2. A run of spaces counts as one space, ‘ and ’ count as ', and i, ı,
+  I and İ are one letter, so "kiş" repeats "kış". Other accents and hyphens count, so "Half price",
+  "Half-price" and "Halfprice" are three headlines, and "Réduction" and "REDUCTION" are two.
+  Descriptions may repeat.
+- A dot above that's typed separately on any i is that letter's own dot.
 - ß is the same as ss, in a headline or a `when:` phrase, since the capitals of both are SS.
 - Two digits are one number if both are ordinary, of any width, or both raised, lowered or circled.
   Any others, and those in signs such as ⑩, ½ and ㎡, are read with a space between, in a headline
@@ -96,6 +98,6 @@ The owner has settled the first thirteen.
 - Where small print goes inside Description 1, the proof sheet also lists it on its usual line. A
   withheld ad's Description 1 is shown with the small print so far.
 - The brand is looked for in Headline 1 as headlines are compared. So width, invisible characters and
-  runs of spaces make no difference, but accents, ’ for ' and the Turkish ı do.
+  runs of spaces make no difference, but accents do.
 - The brand is trimmed before it's checked, like a cell. One that's all invisible is blank, and a
   full-width brace is a brace. One that isn't UTF-8 is a mistake too.

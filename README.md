@@ -64,6 +64,10 @@ A wording *fits* if it's within its limit, it doesn't repeat an earlier headline
 in its small print has a value, and there's room left for that small print. Fields are chosen in the
 order they're written. If nothing fits one, that ad is withheld.
 
+In comparing headlines, case and a character's form make no difference, ‘ and ’ count as ', and i, ı,
+I and İ are one letter. So "İNDİRİM" repeats "İndirim", and "½ price" repeats "1/2 price". Other
+accents, and hyphens, tell headlines apart.
+
 ### How a `when:` phrase is found
 - Case, invisible characters and a character's form, such as its width, make no difference. The
   hyphen -, the dashes U+2010 to U+2015 and the minus sign U+2212 all count as the same hyphen, and
@@ -242,8 +246,6 @@ an ad's headlines or descriptions.
   characters and runs of spaces are removed. For a `when:` phrase, so are accents. The rules on
   phrases, repeated headlines and the brand are proved of the evened-out texts. Evening out is only
   tested.
-- For headlines and the brand, evening out misses the Turkish İ and ı, and capitals that drop an
-  accent. So one ad can have both "İndirim" and "İNDİRİM", and "İSTİKBAL" can get the brand "İstikbal".
 - Which characters are wide, letters or digits isn't proved.
 - Nothing is proved of a run that crashes or runs out of memory.
 
@@ -258,9 +260,11 @@ data cell that's one of the ten spreadsheet errors fills a slot, or is a town or
   by its name.
 - Reading the NAME of `--brand`, and printing the line with its count.
 - That the proof sheet lists every column that a row can't fill, if there are several.
-- Evening out case and form, which is tried on every character but ı, by Unicode's rules and not
-  Turkish ones, and telling where one number ends and the next begins.
-- Taking off accents and reading ı as i, which is tried on every letter and mark.
+- Evening out case and form, which is tried on every character, and telling where one number ends
+  and the next begins. Fractions, apostrophes and the kinds of i are compared with hand-written tables.
+- That evening out never joins a phrase to the separate character after it. Every character is tried
+  after four phrases.
+- Taking off accents, which is tried on every letter and mark.
 - Printing the warnings: their words, their line numbers, and that only a run that wrote both files
   gives any.
 - Which characters are wide, by examples.

@@ -1,7 +1,7 @@
 // Takes the accents off a text, for finding a "when:" phrase.
 import unicode
 
-// Also reads the dotless ı as i. A sign that isn't a letter, such as ≠ or ´, stays whole.
+// A sign that isn't a letter, such as ≠ or ´, stays whole.
 pub fn remove(text: Str) -> Text {
   var bare = ""
   for c in text.chars {
@@ -12,19 +12,16 @@ pub fn remove(text: Str) -> Text {
     }
 
     for piece in unicode.nfkd("{c}").chars {
-      if not is_accent(piece) {
-        bare.push_char(if piece == 'ı' { 'i' } else { piece })
-      }
+      if not is_accent(piece) { bare.push_char(piece) }
     }
   }
 
   bare
 }
 
-fn is_accent(c: Char) -> Bool { c is '\u{300}'..='\u{36f}' }
+pub fn is_accent(c: Char) -> Bool { c is '\u{300}'..='\u{36f}' }
 
-// Taking a letter apart is slow, and no letter outside these ranges has an accent or is an ı.
+// Taking a letter apart is slow, and no letter outside these ranges has an accent.
 fn may_be_accented(c: Char) -> Bool {
   c is '\u{c0}'..='\u{4ff}' | '\u{1e00}'..='\u{1fff}' | '\u{212b}' | '\u{105c9}' | '\u{105e4}'
-    | '\u{1d6a4}'
 }

@@ -41,7 +41,7 @@ pub type Wording {
 pub type Draft = ready(Wording) | unfilled(Unfilled) | unfilled_notice(name: Text, Unfilled)
 
 // Two texts have the same key if they differ only in case, spacing, invisible characters or the
-// form of a character, such as its width.
+// form of a character, such as its width, or in their apostrophes and the dots on their i's.
 pub fn comparison_key(text: Str) -> Text {
   // ASCII has no invisible characters or other forms.
   single_spaced(if text.is_ascii() { text.lower_ascii() } else { fold([text]) })
@@ -62,11 +62,29 @@ fn fold(pieces: [Str]) -> Text {
     }
 
     // Full folding knows that the capitals of ß are SS. It may part an accent from its letter.
-    folded.add(unicode.nfc(unicode.fold_full(unicode.nfkc(visible))))
+    folded.add(unicode.nfc(as_on_keyboard(unicode.fold_full(unicode.nfkc(visible)))))
   }
 
-  // NFKC spells ½ with the fraction slash.
-  folded.replace("\u{2044}", "/")
+  folded
+}
+
+// NFKC spells ½ with the fraction slash, and folding spells İ as an i with a dot after it.
+fn as_on_keyboard(folded: Str) -> Text {
+  var typed = "", is_on_i = false
+  for c in folded.chars {
+    match c {
+      '\u{2044}' => typed.push('/')
+      '‘' | '’' => typed.push('\'')
+      'ı' => typed.push('i')
+      '\u{307}' if is_on_i => {}
+      else => typed.push_char(c)
+    }
+
+    // An accent below the letter comes before the dot.
+    if not accents.is_accent(c) { is_on_i = c is 'i' | 'ı' | 'į' | 'ị' | 'ḭ' }
+  }
+
+  typed
 }
 
 // NFKC turns ①, ² and ㎡ into plain digits, which mustn't join the number beside them.
