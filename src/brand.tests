@@ -55,8 +55,9 @@ test "a first headline that has the name, in any case or form, is left as it is"
   expect branded(name, [headline]) == [headline]
 }
 
-test "an accent makes another name, and a later headline may have the name" {
-  expect branded("Elan", ["Élan", "Visit Elan"]) == ["Élan | Elan", "Visit Elan"]
+test "an accent doesn't make another name, and a later headline may have the name" {
+  expect branded("Elan", ["Élan", "Visit Elan"]) == ["Élan", "Visit Elan"]
+  expect branded("Elan", ["Sofas", "Visit Elan"]) == ["Sofas | Elan", "Visit Elan"]
 }
 
 test "the name never makes two headlines the same" {

@@ -863,6 +863,21 @@ test "--brand isn't said twice over the form of an apostrophe" with scenarios {
   })
 }
 
+test "--brand isn't added to a first headline that has the name with other accents" with scenarios {
+  with_inputs(() => {
+    rows = "İzmir,İSTİKBAL KÖŞE\nİzmir,ISTIKBAL KOSE\nİzmir,ıstıkbal köşe\nİzmir,Koltuk"
+    write_campaign(just_product, "town,product\n{rows}")
+    expect run_branded("İstikbal Köşe")
+      == branded("4 ads exported, 0 with fallbacks. 0 ads withheld.", "1 ad")
+    expect exported()
+      == ["İSTİKBAL KÖŞE|", "ISTIKBAL KOSE|", "ıstıkbal köşe|", "Koltuk | İstikbal Köşe|"]
+
+    write_campaign(just_product, "town,product\nΑθήνα,ΚΩΤΣΟΒΟΛΟΣ")
+    expect run_branded("Κωτσόβολος") == branded(one_ad, "0 ads")
+    expect exported() == ["ΚΩΤΣΟΒΟΛΟΣ|"]
+  })
+}
+
 test "--brand is counted as the placement counts" with scenarios {
   with_inputs(() => {
     limits = "narrow,10,90,60,1\ntight,16,90,60,2\nroomy,17,90,60,2"
