@@ -1,3 +1,4 @@
+import unicode
 import ./ad { Candidates }
 import ./placement { Placement }
 import ./template { Flaw }
@@ -58,6 +59,50 @@ test "a first headline that has the name, in any case or form, is left as it is"
 test "an accent doesn't make another name, and a later headline may have the name" {
   expect branded("Elan", ["Élan", "Visit Elan"]) == ["Élan", "Visit Elan"]
   expect branded("Elan", ["Sofas", "Visit Elan"]) == ["Sofas | Elan", "Visit Elan"]
+}
+
+fn without_accents(text: Str) -> Text {
+  unicode.nfd(text).chars.filter(c => not (0x300 <= Int(c) <= 0x36f)).map(c => "{c}").join("")
+}
+
+test "no letter hides the name by its case or its accents" {
+  set_time_limit(120s)
+  for code in 0..0x20000 {  // No later letter has a case or an accent.
+    c = Char.of(u32(code)) else continue
+    if not unicode.is_letter(c) { continue }
+    name = "<{c}>"
+    for cased in [name, unicode.upper(name), unicode.lower(name)] {
+      for variant in [cased, without_accents(cased)] {
+        if unicode.nfc(variant) == name { continue }
+        expect branded(name, [variant]) == [variant]
+        expect branded(variant, [name]) == [name]
+      }
+    }
+  }
+}
+
+test "a Korean letter that stands alone doesn't hide the name before it" {
+  expect branded("무료", ["배송 무료ㄳ"]) == ["배송 무료ㄳ"]
+}
+
+test "spaces, hyphens and marks that aren't accents make another name" {
+  (name, headline) = each(
+    ("Ash Co", "Ash-Co"),
+    ("Ash Co", "AshCo"),
+    ("A&B", "A & B"),
+    ("Ash-Co", "Ash–Co"),
+    ("ハ", "パ"),
+    ("무료", "무룡"),
+    ("\u{301}", "Sofas"),
+  )
+
+  expect branded(name, [headline]) == ["{headline} | {name}"]
+}
+
+test "a name counts even in the middle of a number" { expect branded("3M", ["13m"]) == ["13m"] }
+
+test "an accent still tells the branded headline from a later one" {
+  expect branded("Élan", ["Sofas", "Sofas | Elan"]) == ["Sofas | Élan", "Sofas | Elan"]
 }
 
 test "the name never makes two headlines the same" {
