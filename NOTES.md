@@ -97,7 +97,8 @@ The owner has settled the first thirteen.
   with its first slot that has no value, and no wordings. The row is still searched for the warnings.
 - Where small print goes inside Description 1, the proof sheet also lists it on its usual line. A
   withheld ad's Description 1 is shown with the small print so far.
-- The brand is looked for in Headline 1 as headlines are compared. So width, invisible characters and
-  runs of spaces make no difference, but accents do.
+- The brand is looked for in Headline 1 as headlines are compared, but with accents set aside and
+  Korean letters read as for a `when:` phrase. So width, invisible characters and runs of spaces make
+  no difference, but "Ash-Co" and "AshCo" don't contain "Ash Co".
 - The brand is trimmed before it's checked, like a cell. One that's all invisible is blank, and a
   full-width brace is a brace. One that isn't UTF-8 is a mistake too.

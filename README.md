@@ -199,7 +199,8 @@ exported ad, it shows Headline 1 as exported.
 
 Headline 1 is left as it is if:
 - the result would be over the placement's headline limit
-- it already contains NAME, in any case, even inside a longer word ("Ash" in "Cashmere")
+- it already contains NAME, even inside a longer word ("Ash" in "Cashmere"). They're compared as
+  headlines are, except that accents make no difference, so "ΚΩΤΣΟΒΟΛΟΣ" contains "Κωτσόβολος"
 - the result would repeat another of the ad's headlines
 - a `when:` finds the result, and the ad doesn't have that small print. So under `when: free`,
   "Freeman's" is added only to the ads that have its small print anyway.
@@ -243,9 +244,9 @@ an ad's headlines or descriptions.
   another way gets no small print. Nor does one inside small print, or in a layout's cell that has no
   copy slot.
 - Before texts are compared, they're *evened out*: differences of case, width or other form, invisible
-  characters and runs of spaces are removed. For a `when:` phrase, so are accents. The rules on
-  phrases, repeated headlines and the brand are proved of the evened-out texts. Evening out is only
-  tested.
+  characters and runs of spaces are removed. In looking for a `when:` phrase or the brand, so are
+  accents. The rules on phrases, repeated headlines and the brand are proved of the evened-out texts.
+  Evening out is only tested.
 - Which characters are wide, letters or digits isn't proved.
 - Nothing is proved of a run that crashes or runs out of memory.
 

@@ -1,4 +1,4 @@
-// Takes the accents off a text, for finding a "when:" phrase.
+// Takes the accents off a text, for finding a "when:" phrase or the brand.
 import unicode
 
 // A sign that isn't a letter, such as ≠ or ´, stays whole.

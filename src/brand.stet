@@ -1,15 +1,15 @@
 // Puts the client's name at the end of Headline 1, once an ad's wordings are chosen.
 import ./ad { Ad, first_headline }
 import ./template { Cells, Finished, Template, Value }
-import ./wording { Alternative, Draft, Notice, comparison_key }
+import ./wording { Alternative, Draft, Notice, Readings, readings_of }
 
-pub type Brand { name: Value, key: Text }
-  claim @key == comparison_key(@name)
+pub type Brand { name: Value, readings: Readings }
+  claim readings_of(@name) returns _ and @readings == readings_of(@name)
 
 // Fails with the name's Flaw.
 pub fn read(raw: Str) -> Brand {
   name = template.read_value(raw)
-  Brand { name, key: comparison_key(name) }
+  Brand { name, readings: readings_of(name) }
 }
 
 // The ad has Headline 1, " | " and the whole name just if that headline lacks the name, and the ad
@@ -17,7 +17,7 @@ pub fn read(raw: Str) -> Brand {
 pub spec fn Brand.is_applied_to(self, ad: Ad, notices: [Notice], cells: Cells) -> Bool {
   opaque
   first = first_headline(ad.lines) else return ad.branded is none
-  if first.wording.key.contains(@key) { return ad.branded is none }
+  if first.wording.has_name(@readings) { return ad.branded is none }
   any text: Finished {
     text.bytes == first.wording.text.bytes + " | ".bytes + @name.bytes and any draft: Draft {
       draft.is_of(as_typed(text), notices, cells)
@@ -35,7 +35,7 @@ pub fn Brand.add_to(self, edit ad: Ad, notices: [Notice], cells: Cells) {
   claim @is_applied_to(ad, notices, cells) and ad.differs_only_in_brand(old ad)
 
   first = ad.lines.first_where(line => line.kind == :headline) else return
-  if first.wording.key.contains(@key) { return }
+  if first.wording.contains(@readings) { return }
 
   // The name may hold an offer, so the result is drafted like any wording. But it isn't one of the
   // writer's, so the phrases that find it don't count as used.

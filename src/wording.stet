@@ -1,7 +1,7 @@
 // Drafts one of the writer's alternatives for one row of data, with the small print it calls for.
 import unicode
 import ./accents
-import ./phrase { Searchable, is_found, stands_at }
+import ./phrase { Searchable, has_exactly, is_found, stands_at }
 import ./template { Cells, Finished, Template, Unfilled }
 
 // One piece of small print. Any wording that contains one of the `triggers` calls for it.
@@ -110,10 +110,10 @@ fn digit_style(c: Char) -> DigitStyle? {
   }
 }
 
-// The forms in which a wording or a phrase is searched.
-type Readings = List<Searchable>
+// The forms in which a wording, a phrase or the brand is searched.
+pub type Readings = List<Searchable>
 
-fn readings_of(text: Str) -> Readings { readings_with_key(text, comparison_key(text)) }
+pub fn readings_of(text: Str) -> Readings { readings_with_key(text, comparison_key(text)) }
 
 // The key itself is a reading, so that leaving out an accent can never lose an offer, as it would
 // by joining the digits on either side.
@@ -162,6 +162,18 @@ fn has_lone_korean_ending(text: Str) -> Bool {
 // Nothing is left of a phrase that's all accents, and an empty one would be found everywhere.
 fn add_key(edit readings: Readings, key: Str) {
   if not key.is_empty() { _ = readings.push_unique(Searchable(key)) }
+}
+
+pub spec fn Wording.has_name(self, names: Readings) -> Bool {
+  any text in readings_with_key(@text, @key) {
+    any name in names { has_exactly(text.chars, name.chars) }
+  }
+}
+
+pub fn Wording.contains(self, names: Readings) -> Bool {
+  claim result == @has_name(names)
+
+  readings_with_key(@text, @key).any(text => names.any(name => text.contains(name)))
 }
 
 // The rule for calling for small print. `readings` are those of the alternative's filled text, so
