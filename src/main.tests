@@ -554,6 +554,15 @@ test "a phrase with no slot isn't read again for every row" with scenarios {
   })
 }
 
+test "a phrase with a slot isn't read again for every wording" with scenarios {
+  with_inputs(() => {
+    phrase = "\{town} {"送料無料".repeat(50_000)}"
+    ad = "ad: a\nheadline: Sale{"\nor: Sale".repeat(10_000)}"
+    expect run_campaign("{terms}\nwhen: {phrase}\n{ad}", sofas)
+      == CommandResult { stdout: "{one_ad}\n", stderr: warning(3, phrase) }
+  })
+}
+
 test "--only makes and counts one placement's ads, under the same columns" with scenarios {
   name = each("banner", "BANNER")
   with_inputs(() => {
