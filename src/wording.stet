@@ -253,8 +253,8 @@ fn calls_for(
 fn is_triggered(trigger: Trigger, readings: Readings, cells: Cells) -> Bool {
   claim result == is_quoted(trigger.template, readings, cells)
 
-  // This runs for each phrase, wording and row, so it mustn't redo what no row can change.
-  claim if trigger.template.pieces is [:words(_)] { comparison_key never called }
+  // This runs for each phrase, wording and row, so it mustn't redo what no wording can change.
+  claim comparison_key never called
 
   if trigger.fixed is some(phrases) { return any_mentions(readings, phrases) }
 
