@@ -136,7 +136,7 @@ hard link is replaced by a new file, so its other name keeps the old contents.
 
 Two million ads of a few lines take about 10 seconds and 1.2 GB of memory. Every wording is searched
 for every phrase, so with 50 wordings and 30 phrases, 200,000 ads take about 10 seconds, or 30 if most
-of them have accents.
+of them have accents. A phrase with a slot costs about as much as one more wording.
 
 ## Your own columns
 A layout is a table whose rows give upload.csv's columns, in order. This is example/layout.csv:

@@ -1,5 +1,5 @@
 import ./template { Template }
-import ./wording { Alternative, Notice }
+import ./wording { Alternative, Notice, RowContext }
 
 const search = Placement { name: "search", wide: 2, headline: 6, description: 12, small_print: 9 }
 
@@ -8,7 +8,7 @@ fn ready(text: Str, small_print: [Str] = []) -> Draft {
   template = Template { pieces: [:words(text)] }
   alternative = Alternative { template, tags: notices.map(notice => notice.name) }
   var used = Set<Template>()
-  wording.draft(alternative, notices, Map(), edit used)
+  wording.draft(alternative, RowContext(notices, Map()), edit used)
 }
 
 fn headline(drafts: List<Draft>) -> Candidates { Candidates { kind: :headline, drafts } }

@@ -1,7 +1,7 @@
 // Puts the client's name at the end of Headline 1, once an ad's wordings are chosen.
 import ./ad { Ad, first_headline }
 import ./template { Cells, Finished, Template, Value }
-import ./wording { Alternative, Draft, Notice, Readings, readings_of }
+import ./wording { Alternative, Draft, Notice, Readings, RowContext, readings_of }
 
 pub type Brand { name: Value, readings: Readings }
   claim readings_of(@name) returns _ and @readings == readings_of(@name)
@@ -30,9 +30,9 @@ pub spec fn Brand.is_applied_to(self, ad: Ad, notices: [Notice], cells: Cells) -
   }
 }
 
-pub fn Brand.add_to(self, edit ad: Ad, notices: [Notice], cells: Cells) {
+pub fn Brand.add_to(self, edit ad: Ad, row: RowContext) {
   proved require ad.branded is none
-  claim @is_applied_to(ad, notices, cells) and ad.differs_only_in_brand(old ad)
+  claim @is_applied_to(ad, row.notices, row.cells) and ad.differs_only_in_brand(old ad)
 
   first = ad.lines.first_where(line => line.kind == :headline) else return
   if first.wording.contains(@readings) { return }
@@ -40,7 +40,7 @@ pub fn Brand.add_to(self, edit ad: Ad, notices: [Notice], cells: Cells) {
   // The name may hold an offer, so the result is drafted like any wording. But it isn't one of the
   // writer's, so the phrases that find it don't count as used.
   var used = Set<Template>()
-  draft = wording.draft(as_typed("{first.wording.text} | {@name}"), notices, cells, edit used)
+  draft = wording.draft(as_typed("{first.wording.text} | {@name}"), row, edit used)
   if draft is :ready(branded) { ad.offer_branded(branded) }
 }
 

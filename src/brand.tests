@@ -21,15 +21,16 @@ fn branded(name: Str, headlines: [Str], placement: Placement = search) -> List<T
   ]
 
   cells: Cells = Map.of_pairs([("town", :value("Ely")), ("ends", :unusable(:blank))])
+  row = RowContext(notices, cells)
   var used = Set<Template>()
   fields = headlines.map(text => Candidates {
     kind: :headline,
-    drafts: [wording.draft(as_typed(text), notices, cells, edit used)],
+    drafts: [wording.draft(as_typed(text), row, edit used)],
   })
 
   :complete(plain) = ad.compose(fields, placement, :own_column) else panic("the ad is withheld")
   var made = plain
-  read(name).add_to(edit made, notices, cells)
+  read(name).add_to(edit made, row)
   var texts = List<Text>()
   for at, line in made.lines { texts.push(made.exported_text(line, at + 1)) }
   texts + made.small_print.map(text => "{text}")

@@ -12,7 +12,7 @@ import ./proof_sheet { Made, ProofSheet }
 import ./tables { Listing }
 import ./template { Cells, Template }
 import ./upload { Upload, ad_row, header_row }
-import ./wording { Draft, Notice, Trigger, finds, is_listed }
+import ./wording { Draft, Notice, RowContext, Trigger, finds, is_listed }
 
 // `made` is only for the claims, which tie both outputs to the same list of ads.
 pub type Expansion {
@@ -334,7 +334,8 @@ fn outcomes(
         or (is_listed(phrase, notices) and is_used_in(phrase, ad_copy, cells)))
   }
 
-  fields = draft_fields(ad_copy, notices, cells, edit used)
+  row = RowContext(notices, cells)
+  fields = draft_fields(ad_copy, row, edit used)
 
   // This comes after the drafting, since a row that's withheld still counts toward `used`.
   unfilled = layout.unfilled_columns(cells)
@@ -346,32 +347,23 @@ fn outcomes(
   ad_copy.placements.map(placement => {
     var outcome = ad.compose(fields, placement, place)
     proof composed_ad_is_right(fields, ad_copy.fields, placement, place, notices, cells)
-    if brand is some(name) and edit outcome is :complete(chosen) {
-      name.add_to(edit chosen, notices, cells)
-    }
+    if brand is some(name) and edit outcome is :complete(chosen) { name.add_to(edit chosen, row) }
 
     outcome
   })
 }
 
-fn draft_fields(
-  ad_copy: AdCopy,
-  notices: [Notice],
-  cells: Cells,
-  edit used: Set<Template>,
-) -> List<Candidates> {
+fn draft_fields(ad_copy: AdCopy, row: RowContext, edit used: Set<Template>) -> List<Candidates> {
   claim result.size == ad_copy.fields.size
-  claim every i, field in ad_copy.fields { is_drafted(result[i], field, notices, cells) }
+  claim every i, field in ad_copy.fields { is_drafted(result[i], field, row.notices, row.cells) }
   claim every phrase: Template {
     used.has(phrase)
       == ((old used).has(phrase)
-        or (is_listed(phrase, notices) and is_used_in(phrase, ad_copy, cells)))
+        or (is_listed(phrase, row.notices) and is_used_in(phrase, ad_copy, row.cells)))
   }
 
   ad_copy.fields.map(field => Candidates {
     kind: field.kind,
-    drafts: field.alternatives.map(
-      alternative => wording.draft(alternative, notices, cells, edit used)
-    ),
+    drafts: field.alternatives.map(alternative => wording.draft(alternative, row, edit used)),
   })
 }

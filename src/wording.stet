@@ -27,6 +27,51 @@ pub fn Trigger.new(template: Template, line: Int, typed: Str) -> Trigger {
   Trigger { template, line, typed, fixed: readings_of(words) }
 }
 
+// What all the wordings of one row are drafted with. Each phrase that has a slot is filled and
+// evened out here, just once.
+pub type RowContext {
+  pub readonly notices: [Notice],
+  pub readonly cells: read Cells,
+  filled_phrases: List<List<Readings>>,  // By notice and trigger, for those that aren't `fixed`.
+}
+  claim @filled_phrases.size == @notices.size
+    and every i, notice in @notices { are_filled(@filled_phrases[i], notice, @cells) }
+
+pub fn RowContext.new(notices: [Notice], cells: Cells) -> RowContext {
+  claim identical(result.notices, notices) and identical(result.cells, cells)
+
+  RowContext { notices, cells, filled_phrases: notices.map(notice => fill_phrases(notice, cells)) }
+}
+
+spec fn are_filled(phrases: [Readings], notice: Notice, cells: Cells) -> Bool {
+  every i, trigger in notice.triggers {
+    trigger.fixed is not none
+      or (i < phrases.size and is_filled(phrases[i], trigger.template, cells))
+  }
+}
+
+spec fn is_filled(readings: Readings, phrase: Template, cells: Cells) -> Bool {
+  if not phrase.can_fill(cells) { return readings.is_empty() }
+  any offer: Text {
+    phrase.fills_to(cells, offer)
+      and readings_of(offer) returns _
+      and readings == readings_of(offer)
+  }
+}
+
+fn fill_phrases(notice: Notice, cells: Cells) -> List<Readings> {
+  claim are_filled(result, notice, cells)
+
+  if notice.triggers.all(trigger => trigger.fixed is not none) { return [] }
+  notice.triggers.map(trigger => {
+    if trigger.fixed is not none { return [] }
+
+    // A row that has no price, say, can't be quoting it.
+    filled = trigger.template.fill(cells) catch _ { return [] }
+    readings_of(filled)
+  })
+}
+
 // `tags` are the names of the notices that the writer put after this line.
 pub data Alternative { template: Template, tags: List<Text> = [] }
 
@@ -217,9 +262,11 @@ fn calls_for(
   alternative: Alternative,
   readings: Readings,
   notice: Notice,
+  filled_phrases: [Readings],
   cells: Cells,
   edit used: Set<Template>,
 ) -> Bool {
+  proved require are_filled(filled_phrases, notice, cells)
   claim result == needs(alternative, readings, notice, cells)
   claim every phrase: Template {
     used.has(phrase)
@@ -227,6 +274,9 @@ fn calls_for(
         or (is_quoted(phrase, readings, cells)
           and any trigger in notice.triggers { trigger.template == phrase }))
   }
+
+  // This runs for each notice, wording and row, so it mustn't redo what no wording can change.
+  claim comparison_key never called
 
   var is_needed = alternative.tags.has(notice.name)
   for at, trigger in notice.triggers {
@@ -241,26 +291,14 @@ fn calls_for(
     }
 
     if is_needed and used.has(trigger.template) { continue }
-    if is_triggered(trigger, readings, cells) {
+    phrases = if trigger.fixed is some(fixed) { fixed } else { filled_phrases[at] }
+    if any_mentions(readings, phrases) {
       used.add(trigger.template)
       is_needed = true
     }
   }
 
   is_needed
-}
-
-fn is_triggered(trigger: Trigger, readings: Readings, cells: Cells) -> Bool {
-  claim result == is_quoted(trigger.template, readings, cells)
-
-  // This runs for each phrase, wording and row, so it mustn't redo what no wording can change.
-  claim comparison_key never called
-
-  if trigger.fixed is some(phrases) { return any_mentions(readings, phrases) }
-
-  // A row that has no price, say, can't be quoting it.
-  filled = trigger.template.fill(cells) catch _ { return false }
-  any_mentions(readings, readings_of(filled))
 }
 
 fn any_mentions(texts: Readings, phrases: Readings) -> Bool {
@@ -311,20 +349,17 @@ pub spec fn Draft.is_of(self, alternative: Alternative, notices: [Notice], cells
 }
 
 // Adds each phrase that finds the wording to `used`, even if its small print can't be filled.
-pub fn draft(
-  alternative: Alternative,
-  notices: [Notice],
-  cells: Cells,
-  edit used: Set<Template>,
-) -> Draft {
-  require alternative.tags.all(tag => notices.any(notice => notice.name == tag))
-  claim result.is_of(alternative, notices, cells)
+pub fn draft(alternative: Alternative, row: RowContext, edit used: Set<Template>) -> Draft {
+  require alternative.tags.all(tag => row.notices.any(notice => notice.name == tag))
+  claim result.is_of(alternative, row.notices, row.cells)
   claim every phrase: Template {
     used.has(phrase)
       == ((old used).has(phrase)
-        or (is_listed(phrase, notices) and finds(phrase, alternative, cells)))
+        or (is_listed(phrase, row.notices) and finds(phrase, alternative, row.cells)))
   }
 
+  notices = row.notices
+  cells = row.cells
   text = alternative.template.fill(cells) catch unfilled { return :unfilled(unfilled) }
   key = comparison_key(text)
   readings = readings_with_key(text, key)
@@ -343,7 +378,10 @@ pub fn draft(
       }
     }
 
-    if not calls_for(alternative, readings, notice, cells, edit used) { continue }
+    if not calls_for(alternative, readings, notice, row.filled_phrases[at], cells, edit used) {
+      continue
+    }
+
     filled = notice.template.fill(cells) catch unfilled {
       if stopped is none { stopped = :unfilled_notice(notice.name, unfilled) }
       continue

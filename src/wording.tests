@@ -25,7 +25,7 @@ fn drafted(source: Str, tags: List<Text> = []) -> Draft {
     ("ends", :unusable(:blank)),
   ])
   var used = Set<Template>()
-  draft(Alternative { template: parsed(source), tags }, notices, cells, edit used)
+  draft(Alternative { template: parsed(source), tags }, RowContext(notices, cells), edit used)
 }
 
 fn small_print_for(source: Str, tags: List<Text> = []) -> Text {
@@ -381,8 +381,11 @@ fn Sign.is_in_gap(self) -> Bool { @kind is :space | :hyphen }
 fn gets_small_print(text: Str, phrase: Str) -> Bool {
   notice = Notice { name: "terms", template: parsed("Terms."), triggers: [when(phrase)] }
   var used = Set<Template>()
-  :ready(wording) = draft(Alternative { template: parsed(text) }, [notice], Map(), edit used)
-    else panic("the draft isn't ready")
+  :ready(wording) = draft(
+    Alternative { template: parsed(text) },
+    RowContext([notice], Map()),
+    edit used,
+  ) else panic("the draft isn't ready")
 
   expect wording.text == text
   not wording.small_print.is_empty()
