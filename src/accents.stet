@@ -4,6 +4,7 @@ import unicode
 // A sign that isn't a letter, such as ≠ or ´, stays whole.
 pub fn remove(text: Str) -> Text {
   var bare = ""
+  bare.reserve(text.size)
   for c in text.chars {
     if is_accent(c) { continue }
     if not (may_be_accented(c) and unicode.is_letter(c)) {

@@ -99,8 +99,9 @@ fn fold(pieces: [Str]) -> Text {
   var folded = "", previous = ' '
   for piece in pieces {
     var visible = ""
+    visible.reserve(piece.size)
     for c in piece.chars {
-      if unicode.is_default_ignorable(c) { continue }
+      if c > '~' and unicode.is_default_ignorable(c) { continue }
       if are_separate_numbers(previous, c) { visible.push(' ') }
       visible.push_char(c)
       previous = c
@@ -114,7 +115,8 @@ fn fold(pieces: [Str]) -> Text {
 }
 
 // NFKC spells ½ with the fraction slash, and folding spells İ as an i with a dot after it.
-fn as_on_keyboard(folded: Str) -> Text {
+fn as_on_keyboard(take folded: Text) -> Text {
+  if not folded.chars.any(c => c is '\u{2044}' | '‘' | '’' | 'ı' | '\u{307}') { return folded }
   var typed = "", is_on_i = false
   for c in folded.chars {
     match c {
@@ -141,6 +143,7 @@ fn are_separate_numbers(left: Char, right: Char) -> Bool {
 }
 
 fn may_be_number(c: Char) -> Bool {
+  if c <= '~' { return c.is_digit() }
   unicode.category(c) is :decimal_number | :other_number | :other_symbol
 }
 
