@@ -1,6 +1,6 @@
 #!/bin/sh
 # Expands the campaign that README.md times: 200,000 French ads with 50 wordings and 30 phrases, ten
-# of which have a slot.
+# of which have a slot. Run it in an empty folder, with the built program's path in PROGRAM.
 set -eu
 
 printf 'placement,headline,description,small print,wide\nsearch,40,90,60,2\n' > limits.csv
