@@ -20,7 +20,7 @@ pub fn remove(text: Str) -> Text {
   bare
 }
 
-pub fn is_accent(c: Char) -> Bool { c is '\u{300}'..='\u{36f}' }
+fn is_accent(c: Char) -> Bool { c is '\u{300}'..='\u{36f}' }
 
 // Taking a letter apart is slow, and no letter outside these ranges has an accent.
 fn may_be_accented(c: Char) -> Bool {

@@ -127,8 +127,10 @@ fn as_on_keyboard(take folded: Text) -> Text {
       else => typed.push_char(c)
     }
 
-    // An accent below the letter comes before the dot.
-    if not accents.is_accent(c) { is_on_i = c is 'i' | 'ı' | 'į' | 'ị' | 'ḭ' }
+    // A mark below the letter comes before the dot.
+    if unicode.category(c) is not :nonspacing_mark | :spacing_mark {
+      is_on_i = c is 'i' | 'ı' | 'į' | 'ị' | 'ḭ'
+    }
   }
 
   typed

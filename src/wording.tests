@@ -232,6 +232,7 @@ const same_characters: [List<Str>] = [
   ["i", "ı", "I", "İ", "I\u{307}", "i\u{307}", "ｉ", "\u{1d6a4}"],
   ["í", "Í", "ı\u{301}", "İ\u{301}"],
   ["ị", "Ị", "ı\u{323}", "İ\u{323}"],
+  ["i\u{20e8}", "İ\u{20e8}", "i\u{307}\u{20e8}"],
   ["î", "Î"],
   ["z", "Z"],
   ["ż", "Ż", "z\u{307}"],
