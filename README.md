@@ -222,8 +222,9 @@ an ad's headlines or descriptions.
   wordings fits.
 - An ad has all the small print that its lines call for, whole and filled in, and no other. A line
   calls for it by a `[NAME]`, or by a `when:` phrase that the rules above find.
-- A phrase that's in the line letter for letter is always found, unless it starts with a digit
-  straight after another. Ignoring accents never hides a phrase that would otherwise be found.
+- A phrase that's in the line letter for letter once both are evened out (see below) is always found,
+  unless it starts with a digit straight after another. Ignoring accents never hides a phrase that
+  would otherwise be found.
 - A `when:` is picked for a warning if it finds no wording in any row, and only then. They're picked
   in the copy's order.
 - No two of an ad's headlines are the same, with the brand or without.
@@ -263,8 +264,8 @@ data cell that's one of the ten spreadsheet errors fills a slot, or is a town or
 - That the proof sheet lists every column that a row can't fill, if there are several.
 - Evening out case and form, which is tried on every character, and telling where one number ends
   and the next begins. Fractions, apostrophes and the kinds of i are compared with hand-written tables.
-- That evening out never joins a phrase to the separate character after it. Every character is tried
-  after four phrases.
+- That evening out never hides a phrase by joining it to the separate character after it. Every
+  character up to U+1FFFF is tried after four phrases.
 - Taking off accents, which is tried on every letter and mark.
 - Printing the warnings: their words, their line numbers, and that only a run that wrote both files
   gives any.
