@@ -953,3 +953,103 @@ test "an option that's given twice is a mistake, and nothing is written" with sc
     expect outputs() == (none, none)
   })
 }
+
+test "each reading of a text finds its offer, and no other" with scenarios {
+  with_inputs(() => {
+    expect run_offers(
+      ["0% APR", "große Rabatte", "ᾠδή", "무료", "ハ"],
+      ["①0% APR", "GROSSE RABATTE", "ΩΔΗ", "ΩΙΔΗ", "ㅁㅜㄹㅛ", "ﾊﾟ", "１0% APR"],
+    )
+      == CommandResult {
+        stdout: "7 ads exported, 5 with fallbacks. 0 ads withheld.\n",
+        stderr: warning(7, "ハ"),
+      }
+
+    expect exported()[..5].all(row => row == "Visit us|")
+    expect exported()[5..] == ["ﾊﾟ|", "１0% APR|"]
+  })
+}
+
+test "phrases with slots follow each row, beside those that have none" with scenarios {
+  with_inputs(() => {
+    phrases = "when: free\nwhen: \{discount} off\nwhen: half price\nwhen: from \{price}"
+    rows = """
+      town,product,offer,discount,price
+      Ely,Sofas,20% off,20%,£5
+      Ely,Beds,20% off,,£5
+      Ely,Rugs,From £5,10%,£5
+      Ely,Cots,From £5,10%,£9
+      Ely,Lamps,Free fitting,,#N/A
+      Ely,Desks,Half price,,
+      """
+
+    expect run_campaign("{terms}\n{phrases}\nad: a\nheadline: \{offer}\nor: Visit us", rows)
+      == CommandResult { stdout: "6 ads exported, 4 with fallbacks. 0 ads withheld.\n" }
+    expect exported()
+      == ["Visit us|", "20% off|", "Visit us|", "From £5|", "Visit us|", "Visit us|"]
+  })
+}
+
+test "small print that's named twice takes its room once" with scenarios {
+  with_inputs(() => {
+    copy_lines = """
+      small print: sale
+      text: Ends 1 May.
+
+      small print: stock
+      text: While stocks last.
+
+      ad: a
+      headline: Sale [[new]] [sale]
+      or: \{product}
+      description: Hurry [stock] [SALE]
+      or: Come in
+      """
+
+    write_campaign(copy_lines, sofas, "a,10,90,30,1\nb,10,90,29,1\nc,10,90,10,1")
+    expect run_command(command)
+      == CommandResult { stdout: "3 ads exported, 2 with fallbacks. 0 ads withheld.\n" }
+    expect exported() == [
+      "Sale [new]|Hurry|Ends 1 May. While stocks last.",
+      "Sale [new]|Come in|Ends 1 May.",
+      "Sofas|Come in|",
+    ]
+  })
+}
+
+test "the inputs are read however an editor or a spreadsheet saved them" with scenarios {
+  with_inputs(() => {
+    write_file(
+      "copy.txt",
+      "# Spring\r\nAD: a\r\n  Headline: \{product} \{PRICE}\r\n  Or: \{product}\r\n",
+    )
+    write_file(
+      "data.csv",
+      "\u{feff}Product;TOWN;Price\r\n\r\n Sofas ;Ely;\"£1,099\"\r\n;;\r\nSofas;Ely;£5\r\n",
+    )
+    write_file(
+      "limits.csv",
+      "placement\theadline\tdescription\tsmall print\twide\na\t12\t90\t0\t1\nb\t11\t90\t0\t1\n",
+    )
+    expect run_command(command)
+      == CommandResult { stdout: "4 ads exported, 1 with fallbacks. 0 ads withheld.\n" }
+    expect exported() == ["Sofas £1,099|", "Sofas|", "Sofas £5|", "Sofas £5|"]
+  })
+}
+
+test "a second header in the data is a mistake, and nothing is written" with scenarios {
+  with_inputs(() => {
+    expect run_campaign(just_product, "{sofas}\nproduct,town\nBeds,Diss")
+      == refused("data.csv:3: this row is another header. Keep only the first")
+    expect outputs() == (none, none)
+  })
+}
+
+test "--brand adds a name with an offer to just the ads with its small print" with scenarios {
+  with_inputs(() => {
+    write_campaign("{terms}\nwhen: free\n{just_product}", "town,product\nEly,Free beds\nEly,Sofas")
+    expect run_branded("Freeman's")
+      == branded("2 ads exported, 0 with fallbacks. 0 ads withheld.", "1 ad")
+    expect exported() == ["Free beds | Freeman's|Terms apply.", "Sofas|"]
+  })
+}
