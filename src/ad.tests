@@ -1,14 +1,11 @@
-import ./template { Template }
-import ./wording { Alternative, Notice, RowContext }
+import ./helpers { draft_in, notice_of }
+import ./wording { RowContext }
 
 const search = Placement { name: "search", wide: 2, headline: 6, description: 12, small_print: 9 }
 
 fn ready(text: Str, small_print: [Str] = []) -> Draft {
-  notices = small_print.map(name => Notice { name, template: Template { pieces: [:words(name)] } })
-  template = Template { pieces: [:words(text)] }
-  alternative = Alternative { template, tags: notices.map(notice => notice.name) }
-  var used = Set<Template>()
-  wording.draft(alternative, RowContext(notices, Map()), edit used)
+  notices = small_print.map(words => notice_of(words, words))
+  draft_in(RowContext(notices, Map()), text, tags: notices.map(notice => notice.name))
 }
 
 fn headline(drafts: List<Draft>) -> Candidates { Candidates { kind: :headline, drafts } }

@@ -1,33 +1,23 @@
 import unicode
 import ./ad { Candidates }
+import ./helpers { draft_in, notice_of }
 import ./placement { Placement }
 import ./template { Flaw }
-import ./wording { Trigger }
 
 const search = Placement { name: "search", wide: 2, headline: 30, description: 0, small_print: 60 }
-
-fn notice(source: Str, phrase: Str) -> Notice {
-  trigger = Trigger(template.parse(phrase, ["town"], 1), 1, phrase)
-  Notice { name: phrase, template: template.parse(source, ["ends"], 1), triggers: [trigger] }
-}
 
 // The ad's headlines as they're exported, and then its small print.
 fn branded(name: Str, headlines: [Str], placement: Placement = search) -> List<Text> {
   notices = [
-    notice("Terms apply.", "free"),
-    notice(`Ends {ends}.`, "sale"),
-    notice("One store.", `{town} only`),
-    notice("Beds only.", "beds | 0%"),
+    notice_of("terms", "Terms apply.", ["free"]),
+    notice_of("sale", `Ends {ends}.`, ["sale"]),
+    notice_of("local", "One store.", [`{town} only`]),
+    notice_of("beds", "Beds only.", ["beds | 0%"]),
   ]
 
   cells: Cells = Map.of_pairs([("town", :value("Ely")), ("ends", :unusable(:blank))])
   row = RowContext(notices, cells)
-  var used = Set<Template>()
-  fields = headlines.map(text => Candidates {
-    kind: :headline,
-    drafts: [wording.draft(as_typed(text), row, edit used)],
-  })
-
+  fields = headlines.map(text => Candidates { kind: :headline, drafts: [draft_in(row, text)] })
   :complete(plain) = ad.compose(fields, placement, :own_column) else panic("the ad is withheld")
   var made = plain
   read(name).add_to(edit made, row)

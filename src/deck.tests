@@ -1,13 +1,10 @@
+import ./helpers { complaint }
+
 const search = Placement { name: "Search", wide: 2, headline: 30, description: 90, small_print: 60 }
 const feed = Placement { ..search, name: "feed" }
 
 fn parsed(text: Str) -> Deck { parse(text, ["town"], [search, feed]) }
 fn plain(words: Str) -> Template { Template { pieces: [:words(words)] } }
-
-fn complaint(text: Str) -> Text {
-  _ = parsed(text) catch mistake { return "{mistake.line}: {mistake.message}" }
-  "accepted"
-}
 
 test "a deck has ads and small print, in any order" {
   deck = parsed("""
@@ -56,40 +53,44 @@ test "a deck has ads and small print, in any order" {
 
 test "an ad can name its placements" {
   expect parsed("ad: a\nplacements: search, SEARCH\nheadline: x").ads[0].placements == [search]
-  expect complaint("ad: a\nplacements: feed, radio")
+  expect complaint(parsed, "ad: a\nplacements: feed, radio")
     == `2: the limits have no placement named "radio"`
-  expect complaint("ad: a\nplacements:") == `2: the limits have no placement named ""`
+  expect complaint(parsed, "ad: a\nplacements:") == `2: the limits have no placement named ""`
 }
 
 test "a mistyped call for small print is refused" {
-  expect complaint("ad: a\nheadline: Free [sael]") == "2: there's no small print named [sael]"
+  expect complaint(parsed, "ad: a\nheadline: Free [sael]")
+    == "2: there's no small print named [sael]"
   expect complaint(
-    "ad: a\nheadline: Free {each("[sale", "sale]", "[sale] now", "[sale]]", "[[sale]")}"
+    parsed,
+    "ad: a\nheadline: Free {each("[sale", "sale]", "[sale] now", "[sale]]", "[[sale]")}",
   ) == "2: small print is named last, as [name]. For a bracket, write [[ or ]]"
-  expect complaint("ad: a\nheadline: Free \u{ff3b}sale\u{ff3d}")
+  expect complaint(parsed, "ad: a\nheadline: Free \u{ff3b}sale\u{ff3d}")
     == "2: write [ and ], not full-width brackets"
 }
 
 test "small print has exactly one text" {
-  expect complaint("small print: a") == `1: this small print has no "text:" line`
-  expect complaint("small print: a\ntext:") == "2: the wording is blank"
-  expect complaint("small print: a\ntext: x\ntext: y")
+  expect complaint(parsed, "small print: a") == `1: this small print has no "text:" line`
+  expect complaint(parsed, "small print: a\ntext:") == "2: the wording is blank"
+  expect complaint(parsed, "small print: a\ntext: x\ntext: y")
     == `3: this small print already has a "text:" line`
-  expect complaint("small print: a\ntext: x\nor: y")
+  expect complaint(parsed, "small print: a\ntext: x\nor: y")
     == `3: small print can't have a line tagged "or:"`
-  expect complaint("small print: a\ntext: x [a]")
+  expect complaint(parsed, "small print: a\ntext: x [a]")
     == "2: small print can't call for other small print"
-  expect complaint("small print: a\nsmall print: A") == `2: "small print: A" is defined twice`
+  expect complaint(parsed, "small print: a\nsmall print: A")
+    == `2: "small print: A" is defined twice`
 }
 
 test "a line that's out of place is refused" {
-  expect complaint("") == `1: there's no "ad:" record`
-  expect complaint("headline: x") == `1: expected "ad:" or "small print:" first`
-  expect complaint("ad: a\nBig sale") == `2: expected a tag and a colon, such as "headline:"`
-  expect complaint("ad: a\nor: x") == `2: "or:" must follow a headline or a description`
-  expect complaint("ad: a\nhedline: x") == `2: an ad can't have a line tagged "hedline:"`
-  expect complaint("ad: a\ndescription: x") == "1: this ad has no headline"
-  expect complaint("ad:\nheadline: x") == "1: the name is blank"
+  expect complaint(parsed, "") == `1: there's no "ad:" record`
+  expect complaint(parsed, "headline: x") == `1: expected "ad:" or "small print:" first`
+  expect complaint(parsed, "ad: a\nBig sale")
+    == `2: expected a tag and a colon, such as "headline:"`
+  expect complaint(parsed, "ad: a\nor: x") == `2: "or:" must follow a headline or a description`
+  expect complaint(parsed, "ad: a\nhedline: x") == `2: an ad can't have a line tagged "hedline:"`
+  expect complaint(parsed, "ad: a\ndescription: x") == "1: this ad has no headline"
+  expect complaint(parsed, "ad:\nheadline: x") == "1: the name is blank"
 }
 
 // Whatever a writer might type in a wording, and what it stands for in Ely.
@@ -139,7 +140,7 @@ test "a wording is read exactly as it was typed, wherever it stands" (keys: List
 test "a comment can't hide a line that an editor shows below it" {
   line_break = each("\r", "\u{b}", "\u{c}", "\u{85}", "\u{2028}", "\u{2029}")
   opening = "ad: a\nheadline: Free\nsmall print: terms\ntext: x\n# Offers"
-  expect complaint("{opening}{line_break}when: free")
+  expect complaint(parsed, "{opening}{line_break}when: free")
     == "5: this comment has an unusual line break in it. Start a new line instead"
-  expect complaint("{opening}\tand prices{line_break}\nwhen: free") == "accepted"
+  expect complaint(parsed, "{opening}\tand prices{line_break}\nwhen: free") == "accepted"
 }

@@ -1,4 +1,5 @@
 import ./deck
+import ./helpers { complaint }
 import ./tables
 
 const data_columns: List<Text> = ["url", "ad", "placement", "headline", "headline 1", "small print"]
@@ -14,11 +15,6 @@ fn read_rows(rows: Str) -> Layout {
 }
 
 fn content_of(value: Str) -> Content { read_rows("Other,{value}").columns[1].content }
-
-fn complaint(rows: Str) -> Text {
-  _ = read_rows(rows) catch mistake { return "{mistake.line}: {mistake.message}" }
-  "accepted"
-}
 
 test "a layout is read like the other tables" {
   s = each(",", ";", "\t")
@@ -46,28 +42,29 @@ test "small print goes in the description just if it has no column" {
 }
 
 test "a heading can't be blank or repeated" {
-  expect complaint(` ,{url}`) == "3: the heading is blank"
-  expect complaint("A,\n\nTITLE,") == `5: there's already a column headed "TITLE"`
-  expect complaint(`{url},Link`) == "3: the heading contains a brace"
+  expect complaint(read_rows, ` ,{url}`) == "3: the heading is blank"
+  expect complaint(read_rows, "A,\n\nTITLE,") == `5: there's already a column headed "TITLE"`
+  expect complaint(read_rows, `{url},Link`) == "3: the heading contains a brace"
 }
 
 test "an unknown slot or a stray brace is refused" {
   slot = each("link", "", "description", "headline 0", "headline 02", "headline +2", "headline 2b")
-  expect complaint("A,\{{slot}}") == "3: the data table has no column for \{{slot}}"
-  expect complaint(`A,{url`) == "3: a slot has no closing brace"
-  expect complaint(`A,url}`) == `3: there's a stray or full-width brace. Write a slot as {town}`
+  expect complaint(read_rows, "A,\{{slot}}") == "3: the data table has no column for \{{slot}}"
+  expect complaint(read_rows, `A,{url`) == "3: a slot has no closing brace"
+  expect complaint(read_rows, `A,url}`)
+    == `3: there's a stray or full-width brace. Write a slot as {town}`
 }
 
 test "a copy slot is used once, and by itself" {
   slot = each(`{headline 2}`, `{description 1}`, `{small print}`)
   again = slot.upper_ascii()
-  expect complaint("A,{slot}\nB,{again}") == "4: there's already a column for {again}"
-  expect complaint("A,{each("{slot}!", "\{url}{slot}", "{slot}{slot}")}")
+  expect complaint(read_rows, "A,{slot}\nB,{again}") == "4: there's already a column for {again}"
+  expect complaint(read_rows, "A,{each("{slot}!", "\{url}{slot}", "{slot}{slot}")}")
     == "3: {slot} can't share its value with anything"
 }
 
 test "other slots may be used again" {
-  expect complaint("A,\{url}\nB,\{url}\nC,\{ad}\{ad}\nD,\nE,") == "accepted"
+  expect complaint(read_rows, "A,\{url}\nB,\{url}\nC,\{ad}\{ad}\nD,\nE,") == "accepted"
 }
 
 test "every line of every ad needs a column" {

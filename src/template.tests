@@ -1,13 +1,12 @@
+import ./helpers { complaint }
+
 const columns: List<Text> = ["town", "sale price"]
+
+fn parsed(source: Str) -> Template { parse(source, columns, 1) }
 
 fn fill_with_town(source: Str, town: Str) -> Text {
   cells: Cells = Map.of_pairs([("town", read_cell(town)), ("sale price", read_cell("£5"))])
-  parse(source, columns, 1).fill(cells)
-}
-
-fn complaint(source: Str) -> Text {
-  _ = parse(source, columns, 1) catch mistake { return mistake.message }
-  "accepted"
+  parsed(source).fill(cells)
 }
 
 test "slots are filled, and the words around them are kept" {
@@ -54,15 +53,15 @@ test "a cell can't bring in a slot or a line break" {
 }
 
 test "a mistyped slot is refused" {
-  expect complaint(`In {twon}`) == `the data table has no column for {twon}`
-  expect complaint(`In {}`) == `the data table has no column for {}`
-  expect complaint(`In {{town}}`) == `the data table has no column for {{town}`
-  expect complaint(`In {town`) == "a slot has no closing brace"
-  expect complaint(each(`In town}`, "In \u{ff5b}town\u{ff5d}"))
-    == `there's a stray or full-width brace. Write a slot as {town}`
+  expect complaint(parsed, `In {twon}`) == `1: the data table has no column for {twon}`
+  expect complaint(parsed, `In {}`) == `1: the data table has no column for {}`
+  expect complaint(parsed, `In {{town}}`) == `1: the data table has no column for {{town}`
+  expect complaint(parsed, `In {town`) == "1: a slot has no closing brace"
+  expect complaint(parsed, each(`In town}`, "In \u{ff5b}town\u{ff5d}"))
+    == `1: there's a stray or full-width brace. Write a slot as {town}`
 }
 
 test "a wording is one line with something to see" {
-  expect complaint(each("", "\u{200b}")) == "the wording is blank"
-  expect complaint("a\tb") == "the wording contains a tab or another control character"
+  expect complaint(parsed, each("", "\u{200b}")) == "1: the wording is blank"
+  expect complaint(parsed, "a\tb") == "1: the wording contains a tab or another control character"
 }

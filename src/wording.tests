@@ -1,22 +1,10 @@
-import ./template
-
-fn parsed(source: Str) -> Template { template.parse(source, ["town", "offer", "ends"], 1) }
-
-fn when(source: Str) -> Trigger { Trigger(parsed(source), 1, source) }
+import ./helpers { draft_in, gets_small_print, notice_of }
 
 fn drafted(source: Str, tags: List<Text> = []) -> Draft {
   notices = [
-    Notice {
-      name: "local",
-      template: parsed(`{town} store only.`),
-      triggers: [when(`only in {town}`), when(`{ends}`)],
-    },
-    Notice {
-      name: "finance",
-      template: parsed("Subject to status."),
-      triggers: [when("0% APR"), when("loan"), when("分割")],
-    },
-    Notice { name: "sale", template: parsed(`Ends {ends}.`) },
+    notice_of("local", `{town} store only.`, [`only in {town}`, `{ends}`]),
+    notice_of("finance", "Subject to status.", ["0% APR", "loan", "分割"]),
+    notice_of("sale", `Ends {ends}.`),
   ]
 
   cells: Cells = Map.of_pairs([
@@ -24,8 +12,7 @@ fn drafted(source: Str, tags: List<Text> = []) -> Draft {
     ("offer", :value("0% APR")),
     ("ends", :unusable(:blank)),
   ])
-  var used = Set<Template>()
-  draft(Alternative { template: parsed(source), tags }, RowContext(notices, cells), edit used)
+  draft_in(RowContext(notices, cells), source, tags)
 }
 
 fn small_print_for(source: Str, tags: List<Text> = []) -> Text {
@@ -378,19 +365,6 @@ table Sign    | typed: Str | read: Str | kind: Kind {
 
 fn typed(signs: [Sign]) -> Text { signs.map(sign => sign.typed).join("") }
 fn Sign.is_in_gap(self) -> Bool { @kind is :space | :hyphen }
-
-fn gets_small_print(text: Str, phrase: Str) -> Bool {
-  notice = Notice { name: "terms", template: parsed("Terms."), triggers: [when(phrase)] }
-  var used = Set<Template>()
-  :ready(wording) = draft(
-    Alternative { template: parsed(text) },
-    RowContext([notice], Map()),
-    edit used,
-  ) else panic("the draft isn't ready")
-
-  expect wording.text == text
-  not wording.small_print.is_empty()
-}
 
 // The positions of the signs that aren't in a gap. A sign at either end never is.
 fn outside_gaps(signs: [Sign]) -> List<Int> {
