@@ -1,6 +1,8 @@
 // Takes the accents off a text, for finding a "when:" phrase or the brand.
 import unicode
 
+pub fn may_be_in(text: Str) -> Bool { text.chars.any(c => is_accent(c) or may_be_accented(c)) }
+
 // A sign that isn't a letter, such as ≠ or ´, stays whole.
 pub fn remove(text: Str) -> Text {
   var bare = ""

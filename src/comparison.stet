@@ -5,56 +5,110 @@ import unicode
 // form of a character, such as its width, or in their apostrophes and the dots on their i's.
 pub fn comparison_key(text: Str) -> Text {
   // ASCII has no invisible characters or other forms.
-  single_spaced(if text.is_ascii() { text.lower_ascii() } else { fold([text]) })
+  folded = if text.is_ascii() { text.lower_ascii() } else { fold(separate_numbers(text)) }
+  straighten_apostrophes(single_spaced(folded))
 }
 
-pub fn single_spaced(text: Str) -> Text { unicode.words(text).join(" ") }
+// The same, except that characters which a reader sees as separate are never joined into one.
+pub fn unjoined_key(text: Str) -> Text {
+  var folded = ""
+  for character in unicode.graphemes(separate_numbers(text)) { folded.add(fold(character)) }
+  straighten_apostrophes(single_spaced(folded))
+}
 
-// No character is joined to one in another of the text's pieces.
-pub fn fold(pieces: [Str]) -> Text {
-  var folded = "", previous = ' '
-  for piece in pieces {
-    var visible = ""
-    visible.reserve(piece.size)
-    for c in piece.chars {
-      if c > '~' and unicode.is_default_ignorable(c) { continue }
-      if are_separate_numbers(previous, c) { visible.push(' ') }
-      visible.push_char(c)
-      previous = c
-    }
+fn single_spaced(take text: Text) -> Text {
+  if is_single_spaced(text) { text } else { unicode.words(text).join(" ") }
+}
 
-    // Full folding knows that the capitals of ß are SS. It may part an accent from its letter.
-    folded.add(unicode.nfc(as_on_keyboard(unicode.fold_full(unicode.nfkc(visible)))))
+fn is_single_spaced(text: Str) -> Bool {
+  var previous = ' '
+  for c in text.chars {
+    if c.is_space() and (c != ' ' or previous == ' ') { return false }
+    previous = c
   }
 
-  folded
+  previous != ' '
 }
 
-// NFKC spells ½ with the fraction slash, and folding spells İ as an i with a dot after it.
-fn as_on_keyboard(take folded: Text) -> Text {
-  if not folded.chars.any(c => c is '\u{2044}' | '‘' | '’' | 'ı' | '\u{307}') { return folded }
-  var typed = "", is_on_i = false
-  for c in folded.chars {
-    match c {
-      '\u{2044}' => typed.push('/')
-      '‘' | '’' => typed.push('\'')
-      'ı' => typed.push('i')
-      '\u{307}' if is_on_i => {}
-      else => typed.push_char(c)
-    }
+// Leaves out invisible characters, and gives the others one case and one form.
+fn fold(text: Str) -> Text {
+  has_invisible = text.chars.any(is_invisible)
+  normal = if has_invisible { unicode.nfkc(remove_invisible(text)) } else { unicode.nfkc(text) }
 
-    // A mark below the letter comes before the dot.
+  // Full folding knows that the capitals of ß are SS. It may part an accent from its letter, which
+  // NFC puts back.
+  unicode.nfc(use_plain_i(use_plain_slash(unicode.fold_full(normal))))
+}
+
+fn remove_invisible(text: Str) -> Text {
+  var visible = ""
+  visible.reserve(text.size)
+  for c in text.chars {
+    if not is_invisible(c) { visible.push_char(c) }
+  }
+
+  visible
+}
+
+fn is_invisible(c: Char) -> Bool { c > '~' and unicode.is_default_ignorable(c) }
+
+// NFKC spells ½ with the fraction slash, where a writer would type 1/2.
+fn use_plain_slash(take folded: Text) -> Text {
+  if folded.contains("\u{2044}") { folded.replace("\u{2044}", "/") } else { folded }
+}
+
+// Turkish pairs i with İ, and ı with I, so all four have to be one letter. Folding leaves ı as it
+// is, and spells İ as an i with a separate dot, U+0307.
+fn use_plain_i(take folded: Text) -> Text {
+  if not folded.chars.any(c => c is 'ı' | '\u{307}') { return folded }
+  var plain = "", is_on_i = false
+  for c in folded.chars {
+    if c == '\u{307}' and is_on_i { continue }
+    plain.push_char(if c == 'ı' { 'i' } else { c })
+
+    // NFKC puts a mark below the letter before the dot, and joins it to the i where it can. That
+    // gives į, ị or ḭ, so a dot after one of those is an İ's too.
     if unicode.category(c) is not :nonspacing_mark | :spacing_mark {
       is_on_i = c is 'i' | 'ı' | 'į' | 'ị' | 'ḭ'
     }
   }
 
-  typed
+  plain
 }
 
-// NFKC turns ①, ² and ㎡ into plain digits, which mustn't join the number beside them.
+fn straighten_apostrophes(take text: Text) -> Text {
+  if text.is_ascii() or not text.chars.any(c => c is '‘' | '’') { return text }
+  var straight = ""
+  straight.reserve(text.size)
+  for c in text.chars {
+    straight.push_char(if c is '‘' | '’' { '\'' } else { c })
+  }
+
+  straight
+}
+
+// NFKC turns ①, ² and ㎡ into plain digits, which mustn't join the number beside them. So this puts
+// a space between the two, before they're folded.
+fn separate_numbers(text: Str) -> Text {
+  var spaced = "", copied = 0, last_number: Char? = none
+  for (at, c) in unicode.char_indices(text) {
+    if may_be_number(c) {
+      if last_number is some(left) and are_separate_numbers(left, c) {
+        spaced.add("{text[copied..at]} ")
+        copied = at
+      }
+
+      last_number = c
+    } else if last_number is not none and not is_invisible(c) {
+      last_number = none
+    }
+  }
+
+  spaced.add(text[copied..])
+  spaced
+}
+
 fn are_separate_numbers(left: Char, right: Char) -> Bool {
-  if not (may_be_number(left) and may_be_number(right)) { return false }
   if digit_style(left) is some(style) and digit_style(right) == style { return false }
   (unicode.nfkc("{left}").char_list().last() is some(end) and unicode.is_digit(end))
     and (unicode.nfkc("{right}").char_list().first() is some(start) and unicode.is_digit(start))

@@ -7,6 +7,12 @@ test "texts that read the same have the same key" {
   expect comparison_key(variant) == "café sale"
 }
 
+test "a key has one space between each two words, and no other" {
+  (before, between, after) = (each("", " ", "\t"), each(" ", "  ", "\u{1680}"), each("", " ", "\t"))
+  expect comparison_key("{before}big{between}sale{after}") == "big sale"
+  expect comparison_key("{before}{after}") == ""
+}
+
 test "every character has the same key in each case and form" {
   set_time_limit(120s)
   for code in 0..0x30000 {  // No later character has another case or form.

@@ -1,7 +1,14 @@
-// The forms in which a wording, a "when:" phrase or the brand is searched.
+// A wording, a "when:" phrase and the brand are each searched in all of their readings. A text has
+// up to three spellings:
+// 1. as it's typed
+// 2. without its accents, if it has any
+// 3. in capitals without accents, if it may have the accent under the Greek ᾳ
+//
+// Each spelling's comparison key is a reading. So is its unjoined key, if it has a Korean letter
+// that the comparison key could join to the one before.
 import unicode
 import ./accents
-import ./comparison { comparison_key, fold, single_spaced }
+import ./comparison { comparison_key, unjoined_key }
 import ./phrase { Searchable, is_found }
 
 pub type Readings = List<Searchable>
@@ -15,28 +22,42 @@ pub fn readings_with_key(text: Str, key: Str) -> Readings {
 
   var readings: Readings = [Searchable(key)]
   if text.is_ascii() { return readings }
-  add_unjoined_reading(edit readings, text)
-  bare = accents.remove(text)
-  if bare != text { add_reading(edit readings, bare) }
+  bare = without_accents(text)
+  capitals = in_greek_capitals(text)
+  other_keys = [
+    korean_key(text),
+    bare.map(comparison_key),
+    korean_key(bare),
+    capitals.map(comparison_key),
+    korean_key(capitals),
+  ]
 
-  // The accent under the Greek ᾳ is a letter in capitals, ΑΙ, so it's read both ways.
-  if text.chars.any(c => c is '\u{345}' | 'ᾀ'..='ῼ') {
-    add_reading(edit readings, accents.remove(unicode.upper(text)))
+  for other in other_keys {
+    // Nothing is left of a phrase that's all accents, and an empty one would be found everywhere.
+    if other is some(other_key) and not other_key.is_empty() {
+      _ = readings.push_unique(Searchable(other_key))
+    }
   }
 
   readings
 }
 
-fn add_reading(edit readings: Readings, bare: Str) {
-  add_key(edit readings, comparison_key(bare))
-  add_unjoined_reading(edit readings, bare)
+fn without_accents(text: Str) -> Text? {
+  if not accents.may_be_in(text) { return none }
+  bare = accents.remove(text)
+  if bare == text { none } else { bare }
+}
+
+// In capitals, the accent under ᾳ is a letter of its own: ΑΙ.
+fn in_greek_capitals(text: Str) -> Text? {
+  if not text.chars.any(c => c is '\u{345}' | 'ᾀ'..='ῼ') { return none }
+  accents.remove(unicode.upper(text))
 }
 
 // NFKC makes one syllable of 료 and a ㄳ after it, which a reader sees as two characters.
-fn add_unjoined_reading(edit readings: Readings, text: Str) {
-  if has_lone_korean_ending(text) {
-    add_key(edit readings, single_spaced(fold(unicode.graphemes(text).list())))
-  }
+fn korean_key(spelling: Str?) -> Text? {
+  text = try spelling
+  if has_lone_korean_ending(text) { unjoined_key(text) } else { none }
 }
 
 // A vowel or a final consonant that stands alone, in any form. Folding a character at a time is
@@ -50,11 +71,6 @@ fn has_lone_korean_ending(text: Str) -> Bool {
   }
 
   false
-}
-
-// Nothing is left of a phrase that's all accents, and an empty one would be found everywhere.
-fn add_key(edit readings: Readings, key: Str) {
-  if not key.is_empty() { _ = readings.push_unique(Searchable(key)) }
 }
 
 pub spec fn is_found_in_any(texts: Readings, phrases: Readings) -> Bool {
