@@ -4,6 +4,8 @@ import unicode
 // Two texts have the same key if they differ only in case, spacing, invisible characters or the
 // form of a character, such as its width, or in their apostrophes and the dots on their i's.
 pub fn comparison_key(text: Str) -> Text {
+  claim is_straightened(result.char_list())
+
   // ASCII has no invisible characters or other forms.
   folded = if text.is_ascii() { text.lower_ascii() } else { fold(separate_numbers(text)) }
   straighten_apostrophes(single_spaced(folded))
@@ -11,6 +13,8 @@ pub fn comparison_key(text: Str) -> Text {
 
 // The same, except that characters which a reader sees as separate are never joined into one.
 pub fn unjoined_key(text: Str) -> Text {
+  claim is_straightened(result.char_list())
+
   var folded = ""
   for character in unicode.graphemes(separate_numbers(text)) { folded.add(fold(character)) }
   straighten_apostrophes(single_spaced(folded))
@@ -76,7 +80,13 @@ fn use_plain_i(take folded: Text) -> Text {
   plain
 }
 
+pub spec fn is_straightened(chars: [Char]) -> Bool {
+  every c in chars { c is not '‘' | '’' }
+}
+
 fn straighten_apostrophes(take text: Text) -> Text {
+  claim is_straightened(result.char_list())
+
   if text.is_ascii() or not text.chars.any(c => c is '‘' | '’') { return text }
   var straight = ""
   straight.reserve(text.size)

@@ -3,6 +3,7 @@
 part proofs/phrase
 
 import unicode
+import ./comparison { is_straightened }
 
 // README.md's rules, for the claims. They share no function with the search below.
 pub spec fn is_found(text: [Char], phrase: [Char]) -> Bool {
@@ -79,6 +80,7 @@ pub spec fn stands_at(text: Str, phrase: Str, at: Int) -> Bool {
 // A comparison key, with a summary of its characters that settles most searches at a glance.
 pub type Searchable { pub readonly chars: List<Char>, summary: u64 }
   claim @summary == summary_of(@chars)
+  claim is_straightened(@chars)
 
 spec fn summary_of(chars: [Char]) -> u64 {
   last = chars.last() else return 0
@@ -86,6 +88,7 @@ spec fn summary_of(chars: [Char]) -> u64 {
 }
 
 pub fn Searchable.new(key: Str) -> Searchable {
+  proved require is_straightened(key.char_list())
   claim result.chars == key.char_list()
 
   chars = key.char_list()
@@ -125,6 +128,7 @@ pub fn Searchable.contains(self, name: Searchable) -> Bool {
 }
 
 fn search(text: [Char], phrase: [Char]) -> Bool {
+  proved require is_straightened(text) and is_straightened(phrase)
   claim result == is_found(text, phrase)
 
   first = plain(phrase.first() else return true)
@@ -155,6 +159,7 @@ fn search(text: [Char], phrase: [Char]) -> Bool {
 }
 
 fn opens_with(text: [Char], start: Int, phrase: [Char]) -> Bool {
+  proved require is_straightened(text) and is_straightened(phrase)
   proved require 0 <= start < text.size and phrase.size > 0 and reads_as(text[start], phrase[0])
   claim result == lines_up(text, start, phrase, 0)
 
@@ -171,6 +176,7 @@ fn opens_with(text: [Char], start: Int, phrase: [Char]) -> Bool {
 
 // Finds the phrase's next character that has to be there, and returns its place in each.
 fn step(text: [Char], at: Int, phrase: [Char], from: Int) -> (Int, Int)? {
+  proved require is_straightened(text) and is_straightened(phrase)
   proved require 0 <= at < text.size
     and 0 <= from < phrase.size - 1
     and reads_as(text[at], phrase[from])
@@ -225,9 +231,7 @@ fn is_letter(c: Char) -> Bool {
 
 fn is_in_gap(c: Char) -> Bool { c is ' ' | '-' }
 
-table plain(c: Char) -> Char {
-  '\u{2010}'..='\u{2015}'  => '-'
-  '\u{2212}'               => '-'
-  '\u{2018}' or '\u{2019}' => '\''
-  else                     => c
+// A key keeps its dashes, which tell headlines apart. Only the search reads them as one hyphen.
+fn plain(c: Char) -> Char {
+  if c is '\u{2010}'..='\u{2015}' | '\u{2212}' { '-' } else { c }
 }

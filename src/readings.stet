@@ -18,6 +18,7 @@ pub fn readings_of(text: Str) -> Readings { readings_with_key(text, comparison_k
 // The key itself is a reading, so that leaving out an accent can never lose an offer, as it would
 // by joining the digits on either side.
 pub fn readings_with_key(text: Str, key: Str) -> Readings {
+  proved require key == comparison_key(text)
   claim any reading in result { reading.chars == key.char_list() }
 
   var readings: Readings = [Searchable(key)]

@@ -52,6 +52,7 @@ proof fn copy_lines_up(text: [Char], start: Int, phrase: [Char], from: Int, next
 
 // A phrase that's found has no character that the text lacks, apart from its gaps.
 proof fn found_phrase_is_in_summary(text: [Char], phrase: [Char]) {
+  require is_straightened(text), is_straightened(phrase)
   claim if is_found(text, phrase) { (summary_of(phrase) & ~summary_of(text)) == 0 }
 
   if is_found(text, phrase) {
@@ -87,6 +88,7 @@ proof fn summary_has_no_other_bit(summary: u64, chars: [Char]) {
 
 proof fn lined_up_phrase_has_bits(summary: u64, text: [Char], at: Int, phrase: [Char], from: Int) {
   require has_bits(summary, text, 0), 0 <= from < phrase.size
+  require is_straightened(text), is_straightened(phrase)
   claim if lines_up(text, at, phrase, from) { has_bits(summary, phrase, from) }
   decreases phrase.size - from
 
