@@ -99,7 +99,10 @@ fn read_notice(record: Record, columns: [Text]) -> Notice {
     match entry.tag {
       "text" if text is none => text = read_untagged(entry, columns)
       "text" => fail entry.mistake("this small print already has a \"text:\" line")
-      "when" => triggers.push(Trigger(read_untagged(entry, columns), entry.line, entry.value))
+      "when" => {
+        phrase = read_untagged(entry, columns)
+        triggers.push(Trigger { template: phrase, line: entry.line, typed: entry.value })
+      }
       else => fail entry.mistake("small print can't have a line tagged \"{entry.tag}:\"")
     }
   }

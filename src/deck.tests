@@ -28,8 +28,8 @@ test "a deck has ads and small print, in any order" {
       name: "sale",
       template: plain("Ends Monday."),
       triggers: [
-        Trigger(plain("half price"), 9, "half price"),
-        Trigger(plain("50% off"), 11, "50% off"),
+        Trigger { template: plain("half price"), line: 9, typed: "half price" },
+        Trigger { template: plain("50% off"), line: 11, typed: "50% off" },
       ],
     },
     Notice { name: "stock", template: plain("While stocks last.") },

@@ -110,8 +110,10 @@ pub fn all(deck: Deck, listings: [Listing], layout: Layout, brand: Brand? = none
     .filter(trigger => not is_used(trigger.template, deck.ads, listings))
 
   var expansion = Expansion { upload: Upload(layout), proof_sheet: ProofSheet() }
-  var used = Set<Template>()
+  no_cells: Cells = Map()
+  var row = RowContext(deck.notices, no_cells), used = Set<Template>()
   for i, ad_copy in deck.ads {
+    invariant identical(row.notices, deck.notices)
     invariant identical(expansion.made.map(made => order_of(made)), orders(deck.ads[..i], listings))
     invariant every phrase: Template {
       used.has(phrase)
@@ -119,6 +121,7 @@ pub fn all(deck: Deck, listings: [Listing], layout: Layout, brand: Brand? = none
     }
 
     for j, listing in listings {
+      invariant identical(row.notices, deck.notices)
       invariant identical(
         expansion.made.map(made => order_of(made)),
         orders(deck.ads[..i], listings) + orders_for_ad(ad_copy, listings[..j]),
@@ -130,7 +133,8 @@ pub fn all(deck: Deck, listings: [Listing], layout: Layout, brand: Brand? = none
               or any k in 0..j { is_used_in(phrase, ad_copy, listings[k].cells) }))
       }
 
-      expansion.add_each_placement(ad_copy, deck.notices, listing, brand, edit used)
+      row = row.moved_to(listing.cells)
+      expansion.add_each_placement(ad_copy, listing, row, brand, edit used)
     }
   }
 
@@ -147,33 +151,34 @@ pub fn all(deck: Deck, listings: [Listing], layout: Layout, brand: Brand? = none
 fn Expansion.add_each_placement(
   edit self,
   ad_copy: AdCopy,
-  notices: [Notice],
   listing: Listing,
+  row: RowContext,
   brand: Brand?,
   edit used: Set<Template>,
 ) {
+  proved require identical(row.cells, listing.cells)
   proved require ad_copy.placements.is_empty() or @upload.layout.has_room_for(ad_copy)
-  proved require are_right(@made, @upload.layout, notices, brand)
+  proved require are_right(@made, @upload.layout, row.notices, brand)
   claim identical(
     @made.map(made => order_of(made)),
     (old @made).map(made => order_of(made))
       + ad_copy.placements.map(placement => Order { ad_copy, listing, placement }),
   )
-  claim are_right(@made, @upload.layout, notices, brand)
+  claim are_right(@made, @upload.layout, row.notices, brand)
   claim @upload.layout == old @upload.layout
   claim every phrase: Template {
     used.has(phrase)
       == ((old used).has(phrase)
-        or (is_listed(phrase, notices) and is_used_in(phrase, ad_copy, listing.cells)))
+        or (is_listed(phrase, row.notices) and is_used_in(phrase, ad_copy, listing.cells)))
   }
 
-  for at, outcome in outcomes(ad_copy, @upload.layout, notices, listing.cells, brand, edit used) {
+  for at, outcome in outcomes(ad_copy, @upload.layout, row, brand, edit used) {
     invariant identical(
       @made.map(made => order_of(made)),
       (old @made).map(made => order_of(made))
         + ad_copy.placements[..at].map(placement => Order { ad_copy, listing, placement }),
     )
-    invariant are_right(@made, @upload.layout, notices, brand)
+    invariant are_right(@made, @upload.layout, row.notices, brand)
 
     @add(ad_copy, listing, outcome)
   }
@@ -317,28 +322,26 @@ spec fn is_composed(
 fn outcomes(
   ad_copy: AdCopy,
   layout: Layout,
-  notices: [Notice],
-  cells: Cells,
+  row: RowContext,
   brand: Brand?,
   edit used: Set<Template>,
 ) -> List<Outcome> {
   claim result.size == ad_copy.placements.size
   claim every at, outcome in result {
-    is_right(outcome, ad_copy.fields, ad_copy.placements[at], layout, notices, cells)
-      and is_branded_right(outcome, brand, notices, cells)
+    is_right(outcome, ad_copy.fields, ad_copy.placements[at], layout, row.notices, row.cells)
+      and is_branded_right(outcome, brand, row.notices, row.cells)
   }
 
   claim every phrase: Template {
     used.has(phrase)
       == ((old used).has(phrase)
-        or (is_listed(phrase, notices) and is_used_in(phrase, ad_copy, cells)))
+        or (is_listed(phrase, row.notices) and is_used_in(phrase, ad_copy, row.cells)))
   }
 
-  row = RowContext(notices, cells)
   fields = draft_fields(ad_copy, row, edit used)
 
   // This comes after the drafting, since a row that's withheld still counts toward `used`.
-  unfilled = layout.unfilled_columns(cells)
+  unfilled = layout.unfilled_columns(row.cells)
   if not unfilled.is_empty() {
     return ad_copy.placements.map(placement => Outcome.unfillable(placement, unfilled))
   }
@@ -346,7 +349,7 @@ fn outcomes(
   place = layout.small_print_place()
   ad_copy.placements.map(placement => {
     var outcome = ad.compose(fields, placement, place)
-    proof composed_ad_is_right(fields, ad_copy.fields, placement, place, notices, cells)
+    proof composed_ad_is_right(fields, ad_copy.fields, placement, place, row.notices, row.cells)
     if brand is some(name) and edit outcome is :complete(chosen) { name.add_to(edit chosen, row) }
 
     outcome

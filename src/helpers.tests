@@ -13,7 +13,8 @@ pub fn complaint<T: Owned>(read: fn(Str) -> T fails Mistake, text: Str) -> Text 
 fn template_of(source: Str) -> Template { template.parse_with(source, 1, _ => true) }
 
 pub fn notice_of(name: Str, source: Str, phrases: [Str] = []) -> Notice {
-  triggers = phrases.map(phrase => Trigger(template_of(phrase), 1, phrase))
+  triggers =
+    phrases.map(phrase => Trigger { template: template_of(phrase), line: 1, typed: phrase })
   Notice { name, template: template_of(source), triggers }
 }
 

@@ -7,51 +7,56 @@ import ./template { Cells, Finished, Template, Unfilled }
 // One piece of small print. Any wording that contains one of the `triggers` calls for it.
 pub data Notice { name: Text, template: Template, triggers: List<Trigger> = [] }
 
-// A "when:" phrase. One with no slot reads the same in every row, so it's evened out only once.
-pub type Trigger {
-  pub readonly template: Template,
-  pub readonly line: Int,
-  pub readonly typed: Text,
-  fixed: Readings?,
-}
-  claim if @template.pieces is [:words(words)] {
-    readings_of(words) returns _ and @fixed == readings_of(words)
-  } else {
-    @fixed is none
-  }
+// A "when:" phrase. Its `line` and how it was `typed` are for the warning if it finds nothing.
+pub data Trigger { template: Template, line: Int, typed: Text }
 
-pub fn Trigger.new(template: Template, line: Int, typed: Str) -> Trigger {
-  claim result.template == template
-
-  [:words(words)] = template.pieces else return Trigger { template, line, typed, fixed: none }
-  Trigger { template, line, typed, fixed: readings_of(words) }
-}
-
-// What all the wordings of one row are drafted with. Each phrase that has a slot is filled and
-// evened out here, just once.
+// What all the wordings of one row are drafted with. It keeps each phrase's readings, by notice and
+// trigger, so that no wording has to work them out. A phrase has none if a slot has no value.
 pub type RowContext {
   pub readonly notices: [Notice],
   pub readonly cells: read Cells,
-  filled_phrases: List<List<Readings>>,  // By notice and trigger, for those that aren't `fixed`.
+  phrases: List<List<Readings?>>,
 }
-  claim @filled_phrases.size == @notices.size
-    and every i, notice in @notices { are_filled(@filled_phrases[i], notice, @cells) }
+  claim @phrases.size == @notices.size
+    and every i, notice in @notices { are_read(@phrases[i], notice, @cells) }
 
 pub fn RowContext.new(notices: [Notice], cells: Cells) -> RowContext {
-  claim identical(result.notices, notices) and identical(result.cells, cells)
+  claim result.is_for(notices, cells)
 
-  RowContext { notices, cells, filled_phrases: notices.map(notice => fill_phrases(notice, cells)) }
+  phrases = notices.map(notice => notice.triggers.map(trigger => trigger.read_in(cells)))
+  RowContext { notices, cells, phrases }
 }
 
-spec fn are_filled(phrases: [Readings], notice: Notice, cells: Cells) -> Bool {
-  every i, trigger in notice.triggers {
-    trigger.fixed is not none
-      or (i < phrases.size and is_filled(phrases[i], trigger.template, cells))
+// A phrase with no slot reads the same in every row, so only the others are read again.
+pub fn RowContext.moved_to(take self, cells: Cells) -> RowContext {
+  claim result.is_for((old self).notices, cells)
+
+  var phrases = take @phrases
+  for i, notice in @notices { read_again(edit phrases[i], notice, cells) }
+
+  RowContext { notices: @notices, cells, phrases }
+}
+
+fn read_again(edit phrases: List<Readings?>, notice: Notice, cells: Cells) {
+  proved require any earlier: Cells { are_read(phrases, notice, earlier) }
+  claim are_read(phrases, notice, cells)
+
+  for at, trigger in notice.triggers {
+    if trigger.template.pieces is not [:words(_)] { phrases[at] = trigger.read_in(cells) }
   }
 }
 
-spec fn is_filled(readings: Readings, phrase: Template, cells: Cells) -> Bool {
-  if not phrase.can_fill(cells) { return readings.is_empty() }
+pub spec fn RowContext.is_for(self, notices: [Notice], cells: Cells) -> Bool {
+  identical(@notices, notices) and identical(@cells, cells)
+}
+
+spec fn are_read(phrases: [Readings?], notice: Notice, cells: Cells) -> Bool {
+  phrases.size == notice.triggers.size
+    and every i, trigger in notice.triggers { is_read(phrases[i], trigger.template, cells) }
+}
+
+spec fn is_read(kept: Readings?, phrase: Template, cells: Cells) -> Bool {
+  readings = kept else return not phrase.can_fill(cells)
   any offer: Text {
     phrase.fills_to(cells, offer)
       and readings_of(offer) returns _
@@ -59,17 +64,12 @@ spec fn is_filled(readings: Readings, phrase: Template, cells: Cells) -> Bool {
   }
 }
 
-fn fill_phrases(notice: Notice, cells: Cells) -> List<Readings> {
-  claim are_filled(result, notice, cells)
+fn Trigger.read_in(self, cells: Cells) -> Readings? {
+  claim is_read(result, @template, cells)
 
-  if notice.triggers.all(trigger => trigger.fixed is not none) { return [] }
-  notice.triggers.map(trigger => {
-    if trigger.fixed is not none { return [] }
-
-    // A row that has no price, say, can't be quoting it.
-    filled = trigger.template.fill(cells) catch _ { return [] }
-    readings_of(filled)
-  })
+  // A row that has no price, say, can't be quoting it.
+  offer = @template.fill(cells) catch _ { return none }
+  readings_of(offer)
 }
 
 // `tags` are the names of the notices that the writer put after this line.
@@ -106,6 +106,7 @@ spec fn needs(alternative: Alternative, readings: Readings, notice: Notice, cell
 }
 
 spec fn is_quoted(trigger: Template, readings: Readings, cells: Cells) -> Bool {
+  opaque
   any offer: Text {
     trigger.fills_to(cells, offer) and is_found_in_any(readings, readings_of(offer))
   }
@@ -127,42 +128,43 @@ pub spec fn finds(phrase: Template, alternative: Alternative, cells: Cells) -> B
   }
 }
 
-// Adds each of the notice's phrases that finds the wording to `used`.
-fn calls_for(
+// Whether the wording calls for the row's notice at this position. Each of that notice's phrases
+// that finds the wording is added to `used`.
+fn RowContext.is_called_for(
+  self,
+  position: Int,
   alternative: Alternative,
   readings: Readings,
-  notice: Notice,
-  filled_phrases: [Readings],
-  cells: Cells,
   edit used: Set<Template>,
 ) -> Bool {
-  proved require are_filled(filled_phrases, notice, cells)
-  claim result == needs(alternative, readings, notice, cells)
+  proved require 0 <= position < @notices.size
+  claim result == needs(alternative, readings, @notices[position], @cells)
   claim every phrase: Template {
     used.has(phrase)
       == ((old used).has(phrase)
-        or (is_quoted(phrase, readings, cells)
-          and any trigger in notice.triggers { trigger.template == phrase }))
+        or (is_quoted(phrase, readings, @cells)
+          and any trigger in @notices[position].triggers { trigger.template == phrase }))
   }
 
   // This runs for each notice, wording and row, so it mustn't redo what no wording can change.
   claim comparison_key never called
 
+  notice = @notices[position]
+  offers = @phrases[position]
   var is_needed = alternative.tags.has(notice.name)
   for at, trigger in notice.triggers {
     invariant is_needed
       == (alternative.tags.has(notice.name)
-        or any i in 0..at { is_quoted(notice.triggers[i].template, readings, cells) })
+        or any i in 0..at { is_quoted(notice.triggers[i].template, readings, @cells) })
     invariant every phrase: Template {
       used.has(phrase)
         == ((old used).has(phrase)
-          or (is_quoted(phrase, readings, cells)
+          or (is_quoted(phrase, readings, @cells)
             and any i in 0..at { notice.triggers[i].template == phrase }))
     }
 
     if is_needed and used.has(trigger.template) { continue }
-    phrases = if trigger.fixed is some(fixed) { fixed } else { filled_phrases[at] }
-    if any_mentions(readings, phrases) {
+    if offers[at] is some(offer) and any_mentions(readings, offer) {
       used.add(trigger.template)
       is_needed = true
     }
@@ -222,31 +224,32 @@ pub fn draft(alternative: Alternative, row: RowContext, edit used: Set<Template>
         or (is_listed(phrase, row.notices) and finds(phrase, alternative, row.cells)))
   }
 
-  notices = row.notices
-  cells = row.cells
-  text = alternative.template.fill(cells) catch unfilled { return :unfilled(unfilled) }
+  text = alternative.template.fill(row.cells) catch unfilled { return :unfilled(unfilled) }
   key = comparison_key(text)
   readings = readings_with_key(text, key)
+  prove every phrase: Template {
+    finds(phrase, alternative, row.cells) == is_quoted(phrase, readings, row.cells)
+  }
+
   var small_print = List<Finished>(), stopped: Draft? = none
-  for at, notice in notices {
-    invariant if stopped is some(draft) { draft.is_of(alternative, notices, cells) }
+  for at, notice in row.notices {
+    invariant if stopped is some(draft) { draft.is_of(alternative, row.notices, row.cells) }
     invariant every i in 0..at {
-      if stopped is none and needs(alternative, readings, notices[i], cells) {
-        any filled in small_print { notices[i].template.fills_to(cells, filled) }
+      if stopped is none and needs(alternative, readings, row.notices[i], row.cells) {
+        any filled in small_print { row.notices[i].template.fills_to(row.cells, filled) }
       }
     }
 
     invariant every filled in small_print {
-      any called in notices {
-        needs(alternative, readings, called, cells) and called.template.fills_to(cells, filled)
+      any called in row.notices {
+        needs(alternative, readings, called, row.cells)
+          and called.template.fills_to(row.cells, filled)
       }
     }
 
-    if not calls_for(alternative, readings, notice, row.filled_phrases[at], cells, edit used) {
-      continue
-    }
+    if not row.is_called_for(at, alternative, readings, edit used) { continue }
 
-    filled = notice.template.fill(cells) catch unfilled {
+    filled = notice.template.fill(row.cells) catch unfilled {
       if stopped is none { stopped = :unfilled_notice(notice.name, unfilled) }
       continue
     }
