@@ -15,13 +15,13 @@ pub fn read(raw: Str) -> Brand {
 
 // The ad has Headline 1, " | " and the whole name just if that headline lacks the name, and the ad
 // can take the result.
-pub spec fn Brand.is_applied_to(self, ad: Ad, notices: [Notice], cells: Cells) -> Bool {
+pub spec fn Brand.is_applied_to(self, ad: Ad, row: RowContext) -> Bool {
   opaque
   first = first_headline(ad.lines) else return ad.branded is none
   if first.wording.has_name(@readings) { return ad.branded is none }
   any text: Finished {
     text.bytes == first.wording.text.bytes + " | ".bytes + @name.bytes and any draft: Draft {
-      draft.is_of(as_typed(text), notices, cells)
+      draft.is_of(as_typed(text), row)
         and if draft is :ready(whole) and ad.can_take(whole) {
           ad.branded == whole and whole.text == text
         } else {
@@ -33,7 +33,7 @@ pub spec fn Brand.is_applied_to(self, ad: Ad, notices: [Notice], cells: Cells) -
 
 pub fn Brand.add_to(self, edit ad: Ad, row: RowContext) {
   proved require ad.branded is none
-  claim @is_applied_to(ad, row.notices, row.cells) and ad.differs_only_in_brand(old ad)
+  claim @is_applied_to(ad, row) and ad.differs_only_in_brand(old ad)
 
   first = ad.lines.first_where(line => line.kind == :headline) else return
   if first.wording.contains(@readings) { return }

@@ -63,22 +63,19 @@ spec fn orders_for_ad(ad_copy: AdCopy, listings: [Listing]) -> [Order] {
 
 spec fn are_right(ads: [Made], layout: Layout, notices: [Notice], brand: Brand?) -> Bool {
   every made in ads {
-    is_right(
-      made.outcome,
-      made.ad_copy.fields,
-      order_of(made).placement,
-      layout,
-      notices,
-      made.listing.cells,
-    ) and is_branded_right(made.outcome, brand, notices, made.listing.cells)
+    any row: RowContext {
+      row.is_for(notices, made.listing.cells)
+        and is_right(made.outcome, made.ad_copy.fields, order_of(made).placement, layout, row)
+        and is_branded_right(made.outcome, brand, row)
+    }
   }
 }
 
 // Only an exported ad gets the brand, and only if there is one.
-spec fn is_branded_right(outcome: Outcome, brand: Brand?, notices: [Notice], cells: Cells) -> Bool {
+spec fn is_branded_right(outcome: Outcome, brand: Brand?, row: RowContext) -> Bool {
   opaque
   match outcome {
-    :complete(ad) if brand is some(name) => name.is_applied_to(ad, notices, cells)
+    :complete(ad) if brand is some(name) => name.is_applied_to(ad, row)
     :complete(ad) | :withheld(ad, _) => ad.branded is none
     :unfillable(_, _) => true
   }
@@ -211,14 +208,13 @@ spec fn is_carrier_of(
   carrier: Carrier,
   fields: [Field],
   place: SmallPrintPlace,
-  notices: [Notice],
-  cells: Cells,
+  row: RowContext,
 ) -> Bool {
   :description(drafts) = carrier else return place == :own_column
   alternatives = fields.first_where(field => field.kind == :description)?.alternatives else []
   place == :in_description
     and drafts.size == alternatives.size
-    and every i, draft in drafts { draft.is_of(alternatives[i], notices, cells) }
+    and every i, draft in drafts { draft.is_of(alternatives[i], row) }
 }
 
 // None of the field's first alternatives fits after the `earlier` lines, each for the reason given.
@@ -228,13 +224,12 @@ spec fn rules_out(
   earlier: [Line],
   placement: Placement,
   carrier: Carrier,
-  notices: [Notice],
-  cells: Cells,
+  row: RowContext,
 ) -> Bool {
   opaque
   obstacles.size <= field.alternatives.size and every i, obstacle in obstacles {
     any draft: Draft {
-      draft.is_of(field.alternatives[i], notices, cells)
+      draft.is_of(field.alternatives[i], row)
         and not fits(draft, field.kind, earlier, placement, carrier)
         and obstacle.is_true_of(draft, field.kind, earlier, placement, carrier)
     }
@@ -242,27 +237,13 @@ spec fn rules_out(
 }
 
 // Each line is the writer's earliest alternative for its field that fits.
-spec fn has_earliest_fits(
-  ad: Ad,
-  fields: [Field],
-  carrier: Carrier,
-  notices: [Notice],
-  cells: Cells,
-) -> Bool {
+spec fn has_earliest_fits(ad: Ad, fields: [Field], carrier: Carrier, row: RowContext) -> Bool {
   ad.lines.size <= fields.size and every i, line in ad.lines {
     line.kind == fields[i].kind
       and fields[i].alternatives.get(line.passed_over.size) is some(alternative)
-      and line.wording.is_drafted_from(alternative, notices, cells)
+      and line.wording.is_drafted_from(alternative, row)
       and fits(:ready(line.wording), line.kind, ad.lines[..i], ad.placement, carrier)
-      and rules_out(
-        line.passed_over,
-        fields[i],
-        ad.lines[..i],
-        ad.placement,
-        carrier,
-        notices,
-        cells,
-      )
+      and rules_out(line.passed_over, fields[i], ad.lines[..i], ad.placement, carrier, row)
   }
 }
 
@@ -273,18 +254,17 @@ spec fn is_right(
   fields: [Field],
   placement: Placement,
   layout: Layout,
-  notices: [Notice],
-  cells: Cells,
+  row: RowContext,
 ) -> Bool {
   opaque
   if outcome is :unfillable(its_placement, columns) {
     its_placement == placement
-      and not layout.can_fill(cells)
+      and not layout.can_fill(row.cells)
       and not columns.is_empty()
-      and every column in columns { layout.lacks(column, cells) }
+      and every column in columns { layout.lacks(column, row.cells) }
   } else {
-    layout.can_fill(cells)
-      and is_composed(outcome, fields, placement, layout.small_print_place(), notices, cells)
+    layout.can_fill(row.cells)
+      and is_composed(outcome, fields, placement, layout.small_print_place(), row)
   }
 }
 
@@ -295,24 +275,23 @@ spec fn is_composed(
   fields: [Field],
   placement: Placement,
   place: SmallPrintPlace,
-  notices: [Notice],
-  cells: Cells,
+  row: RowContext,
 ) -> Bool {
   opaque
   any carrier: Carrier {
-    is_carrier_of(carrier, fields, place, notices, cells) and match outcome {
+    is_carrier_of(carrier, fields, place, row) and match outcome {
       :complete(ad) => ad.placement == placement
         and ad.small_print_place == place
-        and has_earliest_fits(ad, fields, carrier, notices, cells)
+        and has_earliest_fits(ad, fields, carrier, row)
         and ad.lines.size == fields.size
         and ad.small_print == small_print_of(ad.lines)
         and ad.can_export_small_print()
       :withheld(ad, obstacles) => ad.placement == placement
         and ad.small_print_place == place
-        and has_earliest_fits(ad, fields, carrier, notices, cells)
+        and has_earliest_fits(ad, fields, carrier, row)
         and fields.get(ad.lines.size) is some(stuck)
         and obstacles.size == stuck.alternatives.size
-        and rules_out(obstacles, stuck, ad.lines, placement, carrier, notices, cells)
+        and rules_out(obstacles, stuck, ad.lines, placement, carrier, row)
       :unfillable(_, _) => false
     }
   }
@@ -328,8 +307,8 @@ fn outcomes(
 ) -> List<Outcome> {
   claim result.size == ad_copy.placements.size
   claim every at, outcome in result {
-    is_right(outcome, ad_copy.fields, ad_copy.placements[at], layout, row.notices, row.cells)
-      and is_branded_right(outcome, brand, row.notices, row.cells)
+    is_right(outcome, ad_copy.fields, ad_copy.placements[at], layout, row)
+      and is_branded_right(outcome, brand, row)
   }
 
   claim every phrase: Template {
@@ -349,7 +328,7 @@ fn outcomes(
   place = layout.small_print_place()
   ad_copy.placements.map(placement => {
     var outcome = ad.compose(fields, placement, place)
-    proof composed_ad_is_right(fields, ad_copy.fields, placement, place, row.notices, row.cells)
+    proof composed_ad_is_right(fields, ad_copy.fields, placement, place, row)
     if brand is some(name) and edit outcome is :complete(chosen) { name.add_to(edit chosen, row) }
 
     outcome
@@ -358,7 +337,7 @@ fn outcomes(
 
 fn draft_fields(ad_copy: AdCopy, row: RowContext, edit used: Set<Template>) -> List<Candidates> {
   claim result.size == ad_copy.fields.size
-  claim every i, field in ad_copy.fields { is_drafted(result[i], field, row.notices, row.cells) }
+  claim every i, field in ad_copy.fields { is_drafted(result[i], field, row) }
   claim every phrase: Template {
     used.has(phrase)
       == ((old used).has(phrase)

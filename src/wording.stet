@@ -174,23 +174,18 @@ fn RowContext.is_called_for(
 }
 
 // The wording is the alternative's whole text, with just the small print that it calls for.
-pub spec fn Wording.is_drafted_from(
-  self,
-  alternative: Alternative,
-  notices: [Notice],
-  cells: Cells,
-) -> Bool {
+pub spec fn Wording.is_drafted_from(self, alternative: Alternative, row: RowContext) -> Bool {
   opaque
-  alternative.template.fills_to(cells, @text)
-    and every notice in notices {
-      if needs(alternative, readings_with_key(@text, @key), notice, cells) {
-        @carries(notice, cells)
+  alternative.template.fills_to(row.cells, @text)
+    and every notice in row.notices {
+      if needs(alternative, readings_with_key(@text, @key), notice, row.cells) {
+        @carries(notice, row.cells)
       }
     }
     and every text in @small_print {
-      any notice in notices {
-        needs(alternative, readings_with_key(@text, @key), notice, cells)
-          and notice.template.fills_to(cells, text)
+      any notice in row.notices {
+        needs(alternative, readings_with_key(@text, @key), notice, row.cells)
+          and notice.template.fills_to(row.cells, text)
       }
     }
 }
@@ -200,16 +195,16 @@ spec fn Wording.carries(self, notice: Notice, cells: Cells) -> Bool {
 }
 
 // Only a slot with no value keeps a draft from being ready, and the draft names such a slot.
-pub spec fn Draft.is_of(self, alternative: Alternative, notices: [Notice], cells: Cells) -> Bool {
+pub spec fn Draft.is_of(self, alternative: Alternative, row: RowContext) -> Bool {
   opaque
   match self {
-    :ready(wording) => wording.is_drafted_from(alternative, notices, cells)
-    :unfilled(unfilled) => alternative.template.lacks(unfilled, cells)
-    :unfilled_notice(name, unfilled) => alternative.template.fill(cells) returns text
-      and any notice in notices {
+    :ready(wording) => wording.is_drafted_from(alternative, row)
+    :unfilled(unfilled) => alternative.template.lacks(unfilled, row.cells)
+    :unfilled_notice(name, unfilled) => alternative.template.fill(row.cells) returns text
+      and any notice in row.notices {
         notice.name == name
-          and needs(alternative, readings_with_key(text, comparison_key(text)), notice, cells)
-          and notice.template.lacks(unfilled, cells)
+          and needs(alternative, readings_with_key(text, comparison_key(text)), notice, row.cells)
+          and notice.template.lacks(unfilled, row.cells)
       }
   }
 }
@@ -217,7 +212,7 @@ pub spec fn Draft.is_of(self, alternative: Alternative, notices: [Notice], cells
 // Adds each phrase that finds the wording to `used`, even if its small print can't be filled.
 pub fn draft(alternative: Alternative, row: RowContext, edit used: Set<Template>) -> Draft {
   require alternative.tags.all(tag => row.notices.any(notice => notice.name == tag))
-  claim result.is_of(alternative, row.notices, row.cells)
+  claim result.is_of(alternative, row)
   claim every phrase: Template {
     used.has(phrase)
       == ((old used).has(phrase)
@@ -233,7 +228,7 @@ pub fn draft(alternative: Alternative, row: RowContext, edit used: Set<Template>
 
   var small_print = List<Finished>(), stopped: Draft? = none
   for at, notice in row.notices {
-    invariant if stopped is some(draft) { draft.is_of(alternative, row.notices, row.cells) }
+    invariant if stopped is some(draft) { draft.is_of(alternative, row) }
     invariant every i in 0..at {
       if stopped is none and needs(alternative, readings, row.notices[i], row.cells) {
         any filled in small_print { row.notices[i].template.fills_to(row.cells, filled) }
@@ -264,27 +259,26 @@ pub fn draft(alternative: Alternative, row: RowContext, edit used: Set<Template>
 pub proof fn exact_offer_has_small_print(
   wording: Wording,
   alternative: Alternative,
-  notices: [Notice],
-  cells: Cells,
+  row: RowContext,
   notice: Notice,
   trigger: Trigger,
   at: Int,
 ) {
-  require wording.is_drafted_from(alternative, notices, cells)
-  require notices.has(notice), notice.triggers.has(trigger)
-  claim if trigger.template.fill(cells) returns offer
+  require wording.is_drafted_from(alternative, row)
+  require row.notices.has(notice), notice.triggers.has(trigger)
+  claim if trigger.template.fill(row.cells) returns offer
       and readings_of(offer) returns _
       and readings_with_key(wording.text, wording.key) returns _
       and stands_at(wording.key, comparison_key(offer), at) {
-    wording.carries(notice, cells)
+    wording.carries(notice, row.cells)
   }
 
-  if trigger.template.fill(cells) returns offer
+  if trigger.template.fill(row.cells) returns offer
       and readings_of(offer) returns phrases
       and readings_with_key(wording.text, wording.key) returns texts
       and stands_at(wording.key, comparison_key(offer), at) {
     phrase.exact_phrase_is_found(wording.key, comparison_key(offer), at)
     prove is_found_in_any(texts, phrases)
-    prove needs(alternative, texts, notice, cells)
+    prove needs(alternative, texts, notice, row.cells)
   }
 }

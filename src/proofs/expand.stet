@@ -1,10 +1,10 @@
 // The lemma that leads from one ad's drafts to the writer's alternatives.
 part of expand
 
-spec fn is_drafted(candidates: Candidates, field: Field, notices: [Notice], cells: Cells) -> Bool {
+spec fn is_drafted(candidates: Candidates, field: Field, row: RowContext) -> Bool {
   candidates.kind == field.kind
     and candidates.drafts.size == field.alternatives.size
-    and every i, draft in candidates.drafts { draft.is_of(field.alternatives[i], notices, cells) }
+    and every i, draft in candidates.drafts { draft.is_of(field.alternatives[i], row) }
 }
 
 // `compose` chooses among drafts. This carries its claims over to the writer's alternatives.
@@ -13,15 +13,14 @@ proof fn composed_ad_is_right(
   fields: [Field],
   placement: Placement,
   place: SmallPrintPlace,
-  notices: [Notice],
-  cells: Cells,
+  row: RowContext,
 ) {
   require drafted.size == fields.size
-  require every i, field in fields { is_drafted(drafted[i], field, notices, cells) }
+  require every i, field in fields { is_drafted(drafted[i], field, row) }
   claim if ad.compose(drafted, placement, place) returns outcome {
-    is_composed(outcome, fields, placement, place, notices, cells)
+    is_composed(outcome, fields, placement, place, row)
   }
 
   spec carrier = ad.carrier_of(drafted, place)
-  prove is_carrier_of(carrier, fields, place, notices, cells)
+  prove is_carrier_of(carrier, fields, place, row)
 }
