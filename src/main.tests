@@ -25,11 +25,7 @@ const copy_text = """
 
 const data_text = "town,product,price\nEly,Sofas,£299\nPeterborough,Beds,\n"
 
-const limits_text = """
-  placement,headline,description,small print,wide
-  search,15,30,20,2
-  banner,10,0,0,1
-  """
+const limits_rows = "search,15,30,20,2\nbanner,10,0,0,1"
 
 const expected_upload = """
   "Ad","Placement","Town","Product","Headline 1","Headline 2","Description 1","Small print"\r
@@ -42,13 +38,65 @@ const expected_upload = """
 
   """
 
+const terms = "small print: terms\ntext: Terms apply."
+const sale = "small print: sale\ntext: Ends \{ends}.\nwhen: half price"
+const just_product = "ad: spring\nheadline: \{product}"
+const sofas = "town,product\nEly,Sofas"
+const one_ad = "1 ad exported, 0 with fallbacks. 0 ads withheld."
+
+// A row of the limits, for a placement that has this much room for small print.
+fn banner(room: Int) -> Text { "banner,30,45,{room},1" }
+
+// Starts a machine that has the three inputs above, for `command` to read.
 fn with_inputs(scene: fn()) {
-  scenarios.run(
-    main,
-    autostart: false,
-    files: [("copy.txt", copy_text), ("data.csv", data_text), ("limits.csv", limits_text)],
-    scene,
-  )
+  scenarios.run(main, autostart: false, () => {
+    write_file("copy.txt", copy_text)
+    write_file("data.csv", data_text)
+    write_limits(limits_rows)
+    scene()
+  })
+}
+
+fn write_limits(rows: Str) {
+  write_file("limits.csv", "placement,headline,description,small print,wide\n{rows}")
+}
+
+fn write_layout(rows: Str) { write_file("layout.csv", "heading,value\n{rows}\n") }
+
+// Replaces all three inputs, and runs the program on them.
+fn run_campaign(
+  copy_lines: Str,
+  data_lines: Str = sofas,
+  limits: Str = banner(room: 0),
+  options: Str = "",
+  out: Str = "out",
+) -> CommandResult {
+  write_file("copy.txt", copy_lines)
+  write_file("data.csv", data_lines)
+  write_limits(limits)
+  run_command("copy.txt --data data.csv --limits limits.csv --out {out} {options}")
+}
+
+fn refused(message: Str) -> CommandResult {
+  CommandResult { exit_code: 2, stderr: "adcopy: {message}\n" }
+}
+
+fn warning(line: Int, phrase: Str) -> Text {
+  "adcopy: copy.txt:{line}: warning: nothing matches when: {phrase}\n"
+}
+
+fn outputs(folder: Str = "out") -> (Text?, Text?) {
+  (read_file("{folder}/upload.csv"), read_file("{folder}/proof.txt"))
+}
+
+// The exported rows, from the first headline on, with a | between cells.
+fn exported() -> List<Text> {
+  upload = read_file("out/upload.csv") else panic("nothing was exported")
+  csv.rows(upload, ',')[1..].map(row => row[4..].join("|"))
+}
+
+fn expect_in_proof(text: Str) {
+  expect read_file("out/proof.txt") is some(sheet) and sheet.contains(text)
 }
 
 test "every ad is made for every listing and placement" with scenarios {
@@ -71,10 +119,6 @@ test "an ad that can't be made is withheld, and the rest are exported" with scen
   })
 }
 
-fn refused(message: Str) -> CommandResult {
-  CommandResult { exit_code: 2, stderr: "adcopy: {message}\n" }
-}
-
 test "bad input is reported with its place, and nothing is written" with scenarios {
   with_inputs(() => {
     write_file("copy.txt", "ad: a\nheadline: In \{twon}")
@@ -85,7 +129,7 @@ test "bad input is reported with its place, and nothing is written" with scenari
     expect run_command(command) == refused("data.csv: it isn't UTF-8 text")
     expect run_command("copy.txt --data x --limits limits.csv --out out")
       == refused("x: no such file or folder")
-    expect read_file("out/upload.csv") is none
+    expect outputs() == (none, none)
   })
 }
 
@@ -101,8 +145,6 @@ test "an input is never overwritten" with scenarios {
 
 const other_command = "other.txt --data data.csv --limits limits.csv --out out"
 const other_copy = "ad: other\nheadline: Sale"
-
-fn outputs() -> (Text?, Text?) { (read_file("out/upload.csv"), read_file("out/proof.txt")) }
 
 test "two runs into one folder act as if one came after the other" with scenarios {
   with_inputs(() => {
@@ -131,25 +173,19 @@ test "whatever fails, an upload table is whole and is beside its own proof sheet
   })
 }
 
-fn run_priced(price: Str, folder: Str) -> CommandResult {
-  write_file("copy.txt", "ad: a\nheadline: \{product} from \{price} in \{town}\nor: From \{price}")
-  write_file("data.csv", "town,product,price\nEly,Sofas,{price}")
-  run_command("copy.txt --data data.csv --limits limits.csv --out {folder}")
-}
+const price_copy = "ad: a\nheadline: \{product} from \{price} in \{town}\nor: From \{price}"
 
-fn outputs_in(folder: Str) -> (Text?, Text?) {
-  (read_file("{folder}/upload.csv"), read_file("{folder}/proof.txt"))
-}
+fn priced(price: Str) -> Text { "town,product,price\nEly,Sofas,{price}" }
 
 test "outputs that are links are refused, and nothing is written" with scenarios {
   with_inputs(() => {
-    expect run_priced("£199", "ads/live").exit_code == 0
-    before = outputs_in("ads/live")
+    expect run_campaign(price_copy, priced("£199"), limits_rows, out: "ads/live").exit_code == 0
+    before = outputs("ads/live")
     file_details.make_symlink("live/upload.csv", "ads/upload.csv")
     file_details.make_symlink("live/proof.txt", "ads/proof.txt")
 
-    result = run_priced("£299", "ads")
-    expect outputs_in("ads/live") == before
+    result = run_campaign(price_copy, priced("£299"), limits_rows, out: "ads")
+    expect outputs("ads/live") == before
     expect result == CommandResult {
       exit_code: 3,
       stderr: "adcopy: ads/upload.csv is a link. Remove it, or choose another --out\n",
@@ -179,49 +215,35 @@ fn make_link(name: Str, target: Str) {
 test "with any links, each folder has both of a run's files or is left as it was" with scenarios {
   (table, sheet) = (each(Occupant.all), each(Occupant.all))
   with_inputs(() => {
-    expect run_priced("£299", "fresh").exit_code == 0
-    expect run_priced("£199", "ads/live").exit_code == 0
+    expect run_campaign(price_copy, priced("£299"), limits_rows, out: "fresh").exit_code == 0
+    expect run_campaign(price_copy, priced("£199"), limits_rows, out: "ads/live").exit_code == 0
     table.place("upload.csv", "proof.txt")
     sheet.place("proof.txt", "upload.csv")
-    (before, live) = (outputs_in("ads"), outputs_in("ads/live"))
+    (before, live) = (outputs("ads"), outputs("ads/live"))
 
-    exit_code = run_priced("£299", "ads").exit_code
-    expect outputs_in("ads/live") == live or outputs_in("ads/live") == outputs_in("fresh")
-    expect outputs_in("ads") == if exit_code == 0 { outputs_in("fresh") } else { before }
+    exit_code = run_campaign(price_copy, priced("£299"), limits_rows, out: "ads").exit_code
+    expect outputs("ads/live") == live or outputs("ads/live") == outputs("fresh")
+    expect outputs("ads") == if exit_code == 0 { outputs("fresh") } else { before }
     if [table, sheet].all(it => it is :nothing | :file | :hard_link) { expect exit_code == 0 }
   })
 }
 
 test "--out may itself be a link to a folder" with scenarios {
   with_inputs(() => {
-    expect run_priced("£299", "fresh").exit_code == 0
-    expect run_priced("£199", "live").exit_code == 0
+    expect run_campaign(price_copy, priced("£299"), limits_rows, out: "fresh").exit_code == 0
+    expect run_campaign(price_copy, priced("£199"), limits_rows, out: "live").exit_code == 0
     file_details.make_symlink("live", "ads")
-    expect run_priced("£299", "ads").exit_code == 0
-    expect outputs_in("live") == outputs_in("fresh")
+    expect run_campaign(price_copy, priced("£299"), limits_rows, out: "ads").exit_code == 0
+    expect outputs("live") == outputs("fresh")
   })
-}
-
-// Runs the command with one placement, which has `room` for small print.
-fn run_campaign(copy_lines: Str, data_lines: Str, room: Int = 0) -> CommandResult {
-  write_file("copy.txt", copy_lines)
-  write_file("data.csv", data_lines)
-  write_file("limits.csv", "placement,headline,description,small print,wide\nbanner,30,45,{room},1")
-  run_command(command)
-}
-
-// The exported rows, from the first headline on, with a | between cells.
-fn exported() -> List<Text> {
-  upload = read_file("out/upload.csv") else panic("nothing was exported")
-  csv.rows(upload, ',')[1..].map(row => row[4..].join("|"))
 }
 
 fn run_offers(phrases: [Str], offers: [Str], room: Int = 0) -> CommandResult {
   triggers = phrases.map(phrase => "when: {phrase}\n").join("")
   run_campaign(
-    "small print: terms\ntext: Terms apply.\n{triggers}ad: a\nheadline: \{offer}\nor: Visit us",
+    "{terms}\n{triggers}ad: a\nheadline: \{offer}\nor: Visit us",
     "town,product,offer\n" + offers.map(offer => "Ely,Sofas,{offer}\n").join(""),
-    room,
+    banner(room),
   )
 }
 
@@ -322,7 +344,7 @@ test "other words and numbers aren't taken for an offer" with scenarios {
 test "a hyphen or a missing space makes a different headline" with scenarios {
   with_inputs(() => {
     headlines = ["Half price", "Half-price", "Halfprice", "HALF  PRICE"].join("\nheadline: ")
-    expect run_campaign("ad: a\nheadline: {headlines}\nor: Visit us", "town,product\nEly,Sofas")
+    expect run_campaign("ad: a\nheadline: {headlines}\nor: Visit us")
       == CommandResult { stdout: "1 ad exported, 1 with fallbacks. 0 ads withheld.\n" }
     expect exported() == ["Half price|Half-price|Halfprice|Visit us|"]
   })
@@ -330,7 +352,7 @@ test "a hyphen or a missing space makes a different headline" with scenarios {
 
 test "a fraction sign repeats a headline that has it typed out" with scenarios {
   with_inputs(() => {
-    expect run_campaign("ad: a\nheadline: 1/2 price\nheadline: ½ price\nor: Shop now", sofas)
+    expect run_campaign("ad: a\nheadline: 1/2 price\nheadline: ½ price\nor: Shop now")
       == CommandResult { stdout: "1 ad exported, 1 with fallbacks. 0 ads withheld.\n" }
     expect exported() == ["1/2 price|Shop now|"]
   })
@@ -339,7 +361,7 @@ test "a fraction sign repeats a headline that has it typed out" with scenarios {
 test "an ad is withheld if only a dot tells two of its headlines apart" with scenarios {
   with_inputs(() => {
     headlines = ["Réduction", "REDUCTION", "kış", "kiş", "−20%", "-20%"].join("\nheadline: ")
-    expect run_campaign("ad: a\nheadline: {headlines}", sofas) == CommandResult {
+    expect run_campaign("ad: a\nheadline: {headlines}") == CommandResult {
       exit_code: 1,
       stdout: "0 ads exported, 0 with fallbacks. 1 ad withheld.\n",
     }
@@ -361,7 +383,7 @@ test "a headline repeats another whatever its apostrophes and its kinds of i" wi
 
   with_inputs(() => {
     copy_lines = "ad: a\nheadline: {first}\nheadline: {second}\nor: Shop now"
-    expect run_campaign(copy_lines, sofas).exit_code == 0
+    expect run_campaign(copy_lines).exit_code == 0
     expect exported() == ["{first}|{shown}|"]
   })
 }
@@ -383,48 +405,39 @@ test "a spreadsheet error has no value, and the proof sheet says so" with scenar
 test "an offer is withheld if its small print would have a spreadsheet error" with scenarios {
   with_inputs(() => {
     summary = "1 ad exported, 0 with fallbacks. 1 ad withheld.\n"
-    notice = "small print: sale\ntext: Ends \{ends}.\nwhen: half price"
     expect run_campaign(
-      "{notice}\nad: a\nheadline: Half-price \{product}",
+      "{sale}\nad: a\nheadline: Half-price \{product}",
       "town,product,ends\nEly,Sofas,1 May\nDiss,Sofas,#REF!",
-      room: 60,
+      banner(room: 60),
     ) == CommandResult { exit_code: 1, stdout: summary }
 
     expect exported() == ["Half-price Sofas|Ends 1 May."]
-    expect read_file("out/proof.txt") is some(sheet)
-      and sheet.contains(`in its small print [sale], {ends} is a spreadsheet error`)
+    expect_in_proof(`in its small print [sale], {ends} is a spreadsheet error`)
   })
 }
 
 test "a spreadsheet error as a town or a product is a mistake" with scenarios {
   (row, column) = each(("#N/A,Beds", "town"), ("Diss,#NAME?", "product"))
   with_inputs(() => {
-    expect run_campaign("ad: a\nheadline: \{product}", "town,product\nEly,Sofas\n{row}")
+    expect run_campaign("ad: a\nheadline: \{product}", "{sofas}\n{row}")
       == refused("data.csv:3: the {column} is a spreadsheet error")
-    expect read_file("out/upload.csv") is none
+    expect outputs() == (none, none)
   })
 }
 
 test "only the client's data is searched for spreadsheet errors" with scenarios {
   with_inputs(() => {
-    write_file("copy.txt", "small print: #NUM!\ntext: #NUM!\nad: #N/A\nheadline: #N/A [#NUM!]")
-    write_file("limits.csv", "placement,headline,description,small print,wide\n#REF!,30,45,9,1")
-    expect run_command(command).exit_code == 0
+    copy_lines = "small print: #NUM!\ntext: #NUM!\nad: #N/A\nheadline: #N/A [#NUM!]"
+    expect run_campaign(copy_lines, data_text, "#REF!,30,45,9,1").exit_code == 0
     expect exported() == ["#N/A|#NUM!", "#N/A|#NUM!"]
   })
 }
-
-fn warning(line: Int, phrase: Str) -> Text {
-  "adcopy: copy.txt:{line}: warning: nothing matches when: {phrase}\n"
-}
-
-const terms = "small print: terms\ntext: Terms apply."
 
 test "a phrase that finds nothing is warned of, and its ads still go out" with scenarios {
   with_inputs(() => {
     phrases = "when: \"half price\"\nwhen: half price, 50% off\nwhen: free"
     ad = "ad: a\nheadline: Half price \{product}\ndescription: Free fitting in \{town}."
-    expect run_campaign("{terms}\n{phrases}\n{ad}", "town,product\nEly,Sofas\nDiss,Beds", room: 60)
+    expect run_campaign("{terms}\n{phrases}\n{ad}", "{sofas}\nDiss,Beds", banner(room: 60))
       == CommandResult {
         stdout: "2 ads exported, 0 with fallbacks. 0 ads withheld.\n",
         stderr: warning(3, `"half price"`) + warning(4, "half price, 50% off"),
@@ -442,7 +455,7 @@ test "a phrase whose slot never has a value is warned of" with scenarios {
     phrases = "when: \{price}\nwhen: \{discount} off"
     ad = "ad: a\nheadline: \{product} from \{price}\ndescription: 20% off in \{town}."
     rows = "town,product,price,discount\nEly,Sofas,£299,\nDiss,Beds,,#N/A"
-    expect run_campaign("{terms}\n{phrases}\n{ad}", rows, room: 60) == CommandResult {
+    expect run_campaign("{terms}\n{phrases}\n{ad}", rows, banner(room: 60)) == CommandResult {
       exit_code: 1,
       stdout: "1 ad exported, 0 with fallbacks. 1 ad withheld.\n",
       stderr: warning(4, `{discount} off`),
@@ -455,7 +468,7 @@ test "a phrase is used even by a wording that's tagged, too long or not needed" 
     phrases = "when: half price\nwhen: price\nwhen: free"
     long = `Half price {product} in our {town} showroom today [terms]`
     ad = "ad: a\nheadline: {long}\nor: \{product}\nor: Free fitting"
-    expect run_campaign("{terms}\n{phrases}\n{ad}", "town,product\nEly,Sofas", room: 60)
+    expect run_campaign("{terms}\n{phrases}\n{ad}", sofas, banner(room: 60))
       == CommandResult { stdout: "1 ad exported, 1 with fallbacks. 0 ads withheld.\n" }
   })
 }
@@ -543,7 +556,8 @@ test "there's a warning for each unused phrase, in order, and for no other" (
 
   rows = offers.map(offer => "\nEly,Sofas,{offer.cell}").join("")
   with_inputs(() => {
-    expect run_campaign(lines.join("\n"), "town,product,offer{rows}", room: 12).stderr == warnings
+    expect run_campaign(lines.join("\n"), "town,product,offer{rows}", banner(room: 12)).stderr
+      == warnings
   })
 }
 
@@ -558,7 +572,7 @@ test "a phrase with a slot isn't read again for every wording" with scenarios {
   with_inputs(() => {
     phrase = "\{town} {"送料無料".repeat(50_000)}"
     ad = "ad: a\nheadline: Sale{"\nor: Sale".repeat(10_000)}"
-    expect run_campaign("{terms}\nwhen: {phrase}\n{ad}", sofas)
+    expect run_campaign("{terms}\nwhen: {phrase}\n{ad}")
       == CommandResult { stdout: "{one_ad}\n", stderr: warning(3, phrase) }
   })
 }
@@ -596,7 +610,7 @@ test "--only gives the same warnings, even if it leaves no ad" with scenarios {
 }
 
 const layout_command = "{command} --layout layout.csv"
-const sale = "small print: sale\ntext: Ends \{ends}.\nwhen: half price"
+const uncarried = "Description 1 couldn't carry the small print"
 
 const spring = """
   ad: spring
@@ -613,12 +627,6 @@ const platform_layout = """
   Final URL,\{url}?src=ads
   """
 
-fn write_limits(rows: Str) {
-  write_file("limits.csv", "placement,headline,description,small print,wide\n{rows}")
-}
-
-fn write_layout(rows: Str) { write_file("layout.csv", "heading,value\n{rows}\n") }
-
 // The first description needs 32 with its small print, and the second needs 25.
 fn with_platform(scene: fn()) {
   with_inputs(() => {
@@ -632,10 +640,6 @@ fn with_platform(scene: fn()) {
 
 fn expect_upload(rows: [Str]) {
   expect read_file("out/upload.csv") == rows.join("\r\n") + "\r\n"
-}
-
-fn expect_in_proof(text: Str) {
-  expect read_file("out/proof.txt") is some(sheet) and sheet.contains(text)
 }
 
 test "a layout with no column for small print has it in Description 1" with scenarios {
@@ -657,8 +661,6 @@ test "a layout with no column for small print has it in Description 1" with scen
     expect_in_proof("not \"Half price Sofas\": {uncarried}: none of its wordings would fit\n")
   })
 }
-
-const uncarried = "Description 1 couldn't carry the small print"
 
 test "a layout with a column for small print keeps it out of the description" with scenarios {
   with_platform(() => {
@@ -801,29 +803,24 @@ test "the layout is never overwritten" with scenarios {
   })
 }
 
-fn run_branded(name: Str, options: Str = "") -> CommandResult {
-  run_command("{command} {options} --brand \"{name}\"")
+fn run_branded(
+  name: Str,
+  copy_lines: Str,
+  data_lines: Str = sofas,
+  limits: Str = "search,30,90,60,1",
+) -> CommandResult {
+  run_campaign(copy_lines, data_lines, limits, options: "--brand \"{name}\"")
 }
 
 fn branded(summary: Str, count: Str) -> CommandResult {
   CommandResult { stdout: "{summary}\nBrand added to {count}.\n" }
 }
 
-fn write_campaign(copy_lines: Str, data_lines: Str, limits_rows: Str = "search,30,90,60,1") {
-  write_file("copy.txt", copy_lines)
-  write_file("data.csv", data_lines)
-  write_limits(limits_rows)
-}
-
-const sofas = "town,product\nEly,Sofas"
-const one_ad = "1 ad exported, 0 with fallbacks. 0 ads withheld."
-const just_product = "ad: spring\nheadline: \{product}"
 const town_or_not = "ad: spring\nheadline: \{product} in \{town}\nor: \{product}"
 
 test "--brand is added where there's room, and causes no fallback" with scenarios {
   with_inputs(() => {
-    write_campaign(town_or_not, sofas, "a,22,90,60,1\nb,21,90,60,1\nc,11,90,60,1")
-    expect run_branded("Alder's")
+    expect run_branded("Alder's", town_or_not, sofas, "a,22,90,60,1\nb,21,90,60,1\nc,11,90,60,1")
       == branded("3 ads exported, 1 with fallbacks. 0 ads withheld.", "1 ad")
     expect exported() == ["Sofas in Ely | Alder's|", "Sofas in Ely|", "Sofas|"]
   })
@@ -831,13 +828,11 @@ test "--brand is added where there's room, and causes no fallback" with scenario
 
 test "the proof sheet shows the brand on an exported ad, and not a withheld one" with scenarios {
   with_inputs(() => {
-    write_campaign(
-      "{town_or_not}\nheadline: Handmade\ndescription: Since \{year}.",
-      "town,product,year\nBury St Edmunds,Sofas,1920\nBury St Edmunds,Beds,",
-      "search,20,90,60,1",
-    )
+    ad = "{town_or_not}\nheadline: Handmade\ndescription: Since \{year}."
+    rows = "town,product,year\nBury St Edmunds,Sofas,1920\nBury St Edmunds,Beds,"
     summary = "1 ad exported, 1 with fallbacks. 1 ad withheld."
-    expect run_branded("Alder's") == CommandResult { ..branded(summary, "1 ad"), exit_code: 1 }
+    expect run_branded("Alder's", ad, rows, "search,20,90,60,1")
+      == CommandResult { ..branded(summary, "1 ad"), exit_code: 1 }
     expect exported() == ["Sofas | Alder's|Handmade|Since 1920.|"]
     expect_in_proof("{summary}\n\nWITHHELD\n")
     expect_in_proof("(data line 2)\n  Headline 1: Sofas | Alder's\n")
@@ -848,24 +843,21 @@ test "the proof sheet shows the brand on an exported ad, and not a withheld one"
 test "--brand isn't added to a first headline that has the name" with scenarios {
   with_inputs(() => {
     plain = "ad: plain\nheadline: \{product}\nheadline: Visit Alder's"
-    write_campaign("ad: named\nheadline: ALDER'S \{product}\n\n{plain}", sofas)
-    expect run_branded("Alder's")
+    expect run_branded("Alder's", "ad: named\nheadline: ALDER'S \{product}\n\n{plain}")
       == branded("2 ads exported, 0 with fallbacks. 0 ads withheld.", "1 ad")
     expect exported() == ["ALDER'S Sofas||", "Sofas | Alder's|Visit Alder's|"]
 
-    write_campaign(just_product, "town,product\nEly,Cashmere throws")
-    expect run_branded("Ash") == branded(one_ad, "0 ads")
+    expect run_branded("Ash", just_product, "town,product\nEly,Cashmere throws")
+      == branded(one_ad, "0 ads")
     expect exported() == ["Cashmere throws|"]
   })
 }
 
 test "--brand isn't said twice over the form of an apostrophe" with scenarios {
   with_inputs(() => {
-    write_campaign(
-      "{just_product}\nheadline: Sofas | Alder’s",
-      "town,product\nEly,Alder’s Sofas\nEly,Sofas\nEly,Beds",
-    )
-    expect run_branded("Alder's")
+    ad = "{just_product}\nheadline: Sofas | Alder’s"
+    rows = "town,product\nEly,Alder’s Sofas\nEly,Sofas\nEly,Beds"
+    expect run_branded("Alder's", ad, rows)
       == branded("3 ads exported, 0 with fallbacks. 0 ads withheld.", "1 ad")
     expect exported()
       == ["Alder’s Sofas", "Sofas", "Beds | Alder's"].map(first => "{first}|Sofas | Alder’s|")
@@ -875,14 +867,13 @@ test "--brand isn't said twice over the form of an apostrophe" with scenarios {
 test "--brand isn't added to a first headline that has the name with other accents" with scenarios {
   with_inputs(() => {
     rows = "İzmir,İSTİKBAL KÖŞE\nİzmir,ISTIKBAL KOSE\nİzmir,ıstıkbal köşe\nİzmir,Koltuk"
-    write_campaign(just_product, "town,product\n{rows}")
-    expect run_branded("İstikbal Köşe")
+    expect run_branded("İstikbal Köşe", just_product, "town,product\n{rows}")
       == branded("4 ads exported, 0 with fallbacks. 0 ads withheld.", "1 ad")
     expect exported()
       == ["İSTİKBAL KÖŞE|", "ISTIKBAL KOSE|", "ıstıkbal köşe|", "Koltuk | İstikbal Köşe|"]
 
-    write_campaign(just_product, "town,product\nΑθήνα,ΚΩΤΣΟΒΟΛΟΣ")
-    expect run_branded("Κωτσόβολος") == branded(one_ad, "0 ads")
+    expect run_branded("Κωτσόβολος", just_product, "town,product\nΑθήνα,ΚΩΤΣΟΒΟΛΟΣ")
+      == branded(one_ad, "0 ads")
     expect exported() == ["ΚΩΤΣΟΒΟΛΟΣ|"]
   })
 }
@@ -890,8 +881,7 @@ test "--brand isn't added to a first headline that has the name with other accen
 test "--brand is counted as the placement counts" with scenarios {
   with_inputs(() => {
     limits = "narrow,10,90,60,1\ntight,16,90,60,2\nroomy,17,90,60,2"
-    write_campaign(just_product, "town,product\n東京,ソファ", limits)
-    expect run_branded("山田家具")
+    expect run_branded("山田家具", just_product, "town,product\n東京,ソファ", limits)
       == branded("3 ads exported, 0 with fallbacks. 0 ads withheld.", "2 ads")
     expect exported() == ["ソファ | 山田家具|", "ソファ|", "ソファ | 山田家具|"]
   })
@@ -901,18 +891,17 @@ test "--brand works with --only and --layout" with scenarios {
   with_inputs(() => {
     notice = "small print: sale\ntext: Ends 1 May.\nwhen: half price"
     ad = "ad: spring\ndescription: Made by hand.\nheadline: Half price \{product}"
-    write_campaign("{notice}\n\n{ad}", sofas, "search,29,90,60,1\nbanner,40,90,60,1")
+    limits = "search,29,90,60,1\nbanner,40,90,60,1"
     write_layout("Title,\{headline 1}\nBody,\{description 1}")
-    expect run_branded("  Alder [UK] ", "--only search --layout layout.csv")
-      == branded(one_ad, "1 ad")
+    options = `--only search --layout layout.csv --brand "  Alder [UK] "`
+    expect run_campaign("{notice}\n\n{ad}", sofas, limits, options) == branded(one_ad, "1 ad")
     expect_upload([`"Title","Body"`, `"Half price Sofas | Alder [UK]","Made by hand. Ends 1 May."`])
   })
 }
 
 test "--brand leaves off a name with an offer, and changes no warning" with scenarios {
   with_inputs(() => {
-    write_campaign("{terms}\nwhen: free\n{just_product}", sofas)
-    expect run_branded("Freeman")
+    expect run_branded("Freeman", "{terms}\nwhen: free\n{just_product}")
       == CommandResult { ..branded(one_ad, "0 ads"), stderr: warning(3, "free") }
     expect exported() == ["Sofas|"]
   })
@@ -927,7 +916,7 @@ test "a mistake in --brand is reported, and nothing is written" with scenarios {
   )
 
   with_inputs(() => {
-    expect run_branded(name) == refused("--brand: the name {flaw}")
+    expect run_branded(name, just_product) == refused("--brand: the name {flaw}")
     expect outputs() == (none, none)
   })
 }
@@ -944,10 +933,9 @@ test "an option that's given twice is a mistake, and nothing is written" with sc
   )
 
   with_inputs(() => {
-    write_campaign(just_product, sofas, "search,30,90,60,2\nbanner,23,45,0,1")
     write_file("south.csv", "town,product\nBath,Rugs")
     write_layout(`Title,{headline 1}`)
-    result = run_command("{command} {more}")
+    result = run_campaign(just_product, sofas, "search,30,90,60,2\nbanner,23,45,0,1", options: more)
     expect result.exit_code == 2 and result.stdout == ""
     expect result.stderr.contains("{name} was given twice")
     expect outputs() == (none, none)
@@ -1006,8 +994,7 @@ test "small print that's named twice takes its room once" with scenarios {
       or: Come in
       """
 
-    write_campaign(copy_lines, sofas, "a,10,90,30,1\nb,10,90,29,1\nc,10,90,10,1")
-    expect run_command(command)
+    expect run_campaign(copy_lines, sofas, "a,10,90,30,1\nb,10,90,29,1\nc,10,90,10,1")
       == CommandResult { stdout: "3 ads exported, 2 with fallbacks. 0 ads withheld.\n" }
     expect exported() == [
       "Sale [new]|Hurry|Ends 1 May. While stocks last.",
@@ -1047,9 +1034,11 @@ test "a second header in the data is a mistake, and nothing is written" with sce
 
 test "--brand adds a name with an offer to just the ads with its small print" with scenarios {
   with_inputs(() => {
-    write_campaign("{terms}\nwhen: free\n{just_product}", "town,product\nEly,Free beds\nEly,Sofas")
-    expect run_branded("Freeman's")
-      == branded("2 ads exported, 0 with fallbacks. 0 ads withheld.", "1 ad")
+    expect run_branded(
+      "Freeman's",
+      "{terms}\nwhen: free\n{just_product}",
+      "town,product\nEly,Free beds\nEly,Sofas",
+    ) == branded("2 ads exported, 0 with fallbacks. 0 ads withheld.", "1 ad")
     expect exported() == ["Free beds | Freeman's|Terms apply.", "Sofas|"]
   })
 }
