@@ -5,9 +5,10 @@ import ./deck { AdCopy, Deck }
 import ./mistake { Mistake }
 import ./placement { FieldKind }
 import ./sheet
-import ./template { Cells, Finished, Piece, Unfilled }
+import ./template { Cells, Piece, Unfilled }
 
-pub type Part = words(Finished) | cell(slot: Text) | ad | placement | town | product
+// A piece is filled as it is in the copy. The other parts are the names that identify an ad.
+pub type Part = piece(Piece) | ad | placement | town | product
 
 // Any content but `text` is a copy slot. A line's `number` counts those of its kind from 1.
 pub type Content = text(List<Part>) | line(FieldKind, number: Int) | small_print
@@ -53,7 +54,7 @@ pub spec fn Layout.can_fill(self, cells: Cells) -> Bool {
 pub spec fn Content.can_fill(self, cells: Cells) -> Bool {
   :text(parts) = self else return true
   every part in parts {
-    if part is :cell(slot) { cells.get(slot) is some(:value(_)) }
+    if part is :piece(piece) { piece.can_fill(cells) }
   }
 }
 
@@ -62,7 +63,7 @@ pub spec fn Layout.lacks(self, lack: UnfilledColumn, cells: Cells) -> Bool {
   lack.unfilled.is_true_of(cells) and any column in @columns {
     column.heading == lack.heading
       and column.content is :text(parts)
-      and any part in parts { part is :cell(slot) and slot == lack.unfilled.slot }
+      and any part in parts { part is :piece(:slot(slot)) and slot == lack.unfilled.slot }
   }
 }
 
@@ -82,12 +83,8 @@ pub fn Layout.unfilled_columns(self, cells: Cells) -> List<UnfilledColumn> {
 
 fn first_unfilled(parts: [Part], cells: Cells) -> Unfilled? {
   for part in parts {
-    :cell(slot) = part else continue
-    match cells.get(slot) {
-      some(:value(_)) => {}
-      some(:unusable(flaw)) => return Unfilled { slot, flaw }
-      none => return Unfilled { slot, flaw: :missing }
-    }
+    :piece(piece) = part else continue
+    _ = piece.fill(cells) catch unfilled { return unfilled }
   }
 
   none
@@ -210,11 +207,13 @@ fn read_content(value: Str, data_columns: [Text], line: Int) -> Content {
 
 fn read_part(piece: Piece, line: Int) -> Part {
   match piece {
-    :words(words) => :words(words)
     :slot("ad") => :ad
     :slot("placement") => :placement
-    :slot(slot) if copy_slot(slot) is none => :cell(slot)
-    :slot(slot) => fail Mistake { line, message: "\{{slot}} can't share its value with anything" }
+    :slot(slot) if copy_slot(slot) is not none => fail Mistake {
+      line,
+      message: "\{{slot}} can't share its value with anything",
+    }
+    else => :piece(piece)
   }
 }
 

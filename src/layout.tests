@@ -25,8 +25,9 @@ test "a layout is read like the other tables" {
 
 test "a value is text with slots, or blank, and its brackets are plain text" {
   expect content_of(each("", " ", "\u{200b}")) == :text([])
-  expect content_of(`[[{URL}]] [sale]`) == :text([:words("[["), :cell("url"), :words("]] [sale]")])
-  expect content_of(`{headline}`) == :text([:cell("headline")])
+  expect content_of(`[[{URL}]] [sale]`)
+    == :text([:piece(:words("[[")), :piece(:slot("url")), :piece(:words("]] [sale]"))])
+  expect content_of(`{headline}`) == :text([:piece(:slot("headline"))])
 }
 
 test "the layout's own names win over the data's, in any case" {

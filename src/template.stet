@@ -119,27 +119,27 @@ pub spec fn Template.as_written(self) -> [u8] {
     .join("")
 }
 
-spec fn can_fill(piece: Piece, cells: Cells) -> Bool {
-  match piece {
+pub spec fn Piece.can_fill(self, cells: Cells) -> Bool {
+  match self {
     :words(_) => true
     :slot(column) => cells.get(column) is some(:value(_))
   }
 }
 
-spec fn filled(piece: Piece, cells: Cells) -> [u8] {
-  match piece {
+pub spec fn Piece.filled(self, cells: Cells) -> [u8] {
+  match self {
     :words(words) => words.bytes
     :slot(column) => if cells.get(column) is some(:value(value)) { value.bytes } else { [] }
   }
 }
 
 pub spec fn Template.can_fill(self, cells: Cells) -> Bool {
-  every piece in @pieces { can_fill(piece, cells) }
+  every piece in @pieces { piece.can_fill(cells) }
 }
 
 // The text is all of the writer's words, in order, with each slot's whole value in its place.
 pub spec fn Template.fills_to(self, cells: Cells, text: Str) -> Bool {
-  @can_fill(cells) and text.bytes == @pieces.flat_map(piece => filled(piece, cells))
+  @can_fill(cells) and text.bytes == @pieces.flat_map(piece => piece.filled(cells))
 }
 
 // The template has this slot, and its cell has this flaw.
@@ -162,16 +162,22 @@ pub fn Template.fill(self, cells: Cells) -> Finished {
   claim if fails unfilled { @lacks(unfilled, cells) }
 
   var text = ""
-  for piece in @pieces {
-    match piece {
-      :words(words) => text.add(words)
-      :slot(slot) => match cells.get(slot) {
-        some(:value(value)) => text.add(value)
-        some(:unusable(flaw)) => fail Unfilled { slot, flaw }
-        none => fail Unfilled { slot, flaw: :missing }
-      }
+  for piece in @pieces { text.add(piece.fill(cells)) }
+  text
+}
+
+// Returns the piece's words or its slot's value, or fails with Unfilled.
+pub fn Piece.fill(self, cells: Cells) -> read Finished {
+  claim succeeds == @can_fill(cells)
+  claim if succeeds { result.bytes == @filled(cells) }
+  claim if fails unfilled { self == :slot(unfilled.slot) and unfilled.is_true_of(cells) }
+
+  match self {
+    :words(words) => words
+    :slot(slot) => match cells.get(slot) {
+      some(:value(value)) => value
+      some(:unusable(flaw)) => fail Unfilled { slot, flaw }
+      none => fail Unfilled { slot, flaw: :missing }
     }
   }
-
-  text
 }

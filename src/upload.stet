@@ -18,8 +18,7 @@ spec fn cell_bytes(content: Content, name: Str, listing: Listing, ad: Ad) -> [u8
 
 spec fn part_bytes(part: Part, name: Str, listing: Listing, ad: Ad) -> [u8] {
   match part {
-    :words(words) => words.bytes
-    :cell(slot) => if listing.cells.get(slot) is some(:value(value)) { value.bytes } else { [] }
+    :piece(piece) => piece.filled(listing.cells)
     :ad => name.bytes
     :placement => ad.placement.name.bytes
     :town => listing.town.bytes
@@ -112,11 +111,8 @@ fn text_cell(parts: [Part], name: Str, listing: Listing, ad: Ad) -> Text {
   var text = ""
   for part in parts {
     match part {
-      :words(words) => text.add(words)
-      :cell(slot) => {
-        some(:value(value)) = listing.cells.get(slot) else panic("the ad should have been withheld")
-        text.add(value)
-      }
+      :piece(piece) =>
+        text.add(piece.fill(listing.cells) catch _ { panic("the ad should have been withheld") })
       :ad => text.add(name)
       :placement => text.add(ad.placement.name)
       :town => text.add(listing.town)
