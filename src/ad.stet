@@ -69,15 +69,8 @@ pub type Ad {
       and starts_with_first_headline(branded, @lines)
   }
 
-// A column of the layout, and a slot in it that has no value in some row.
-pub data UnfilledColumn { heading: Text, unfilled: Unfilled }
-
-// A withheld ad has the lines before the field where nothing fit, and that field's obstacles. An ad
-// is also withheld, before any line is chosen, if its row can't fill the layout.
-pub type Outcome =
-  | complete(Ad)
-  | withheld(Ad, obstacles: List<Obstacle>)
-  | unfillable(Placement, columns: List<UnfilledColumn>)
+// A withheld ad has the lines before the field where nothing fit, and that field's obstacles.
+pub type Composed = complete(Ad) | withheld(Ad, obstacles: List<Obstacle>)
 
 spec fn merged(texts: [Finished], more: [Finished]) -> [Finished] {
   claim if (every text in more { texts.has(text) }) { result == texts }
@@ -247,9 +240,8 @@ pub fn carrier_of(fields: [Candidates], place: SmallPrintPlace) -> Carrier {
   :description(fields[at].drafts)
 }
 
-pub fn compose(fields: [Candidates], placement: Placement, place: SmallPrintPlace) -> Outcome {
+pub fn compose(fields: [Candidates], placement: Placement, place: SmallPrintPlace) -> Composed {
   spec its_carrier = carrier_of(fields, place)
-  claim result is not :unfillable(_, _)
   claim if result is :complete(ad) | :withheld(ad, _) { ad.branded is none }
 
   // Every field is there, with its earliest draft that fits.

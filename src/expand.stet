@@ -1,12 +1,11 @@
 // Makes every ad in the deck for every listing and placement.
 part proofs/expand
 
-import ./ad {
-  Ad, Candidates, Carrier, Line, Obstacle, Outcome, SmallPrintPlace, fits, small_print_of,
-}
+import ./ad { Ad, Candidates, Carrier, Line, Obstacle, SmallPrintPlace, fits, small_print_of }
 import ./brand { Brand }
 import ./deck { AdCopy, Deck, Field }
 import ./layout { Column, Layout }
+import ./outcome { Outcome }
 import ./placement { Placement }
 import ./proof_sheet { Made, ProofSheet }
 import ./tables { Listing }
@@ -327,7 +326,7 @@ fn outcomes(
 
   place = layout.small_print_place()
   ad_copy.placements.map(placement => {
-    var outcome = ad.compose(fields, placement, place)
+    var outcome = Outcome.of(ad.compose(fields, placement, place))
     proof composed_ad_is_right(fields, ad_copy.fields, placement, place, row)
     if brand is some(name) and edit outcome is :complete(chosen) { name.add_to(edit chosen, row) }
 

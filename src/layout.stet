@@ -1,6 +1,6 @@
 // Which columns the upload table has, and what goes in each.
 import unicode
-import ./ad { SmallPrintPlace, UnfilledColumn }
+import ./ad { SmallPrintPlace }
 import ./deck { AdCopy, Deck }
 import ./mistake { Mistake }
 import ./placement { FieldKind }
@@ -14,6 +14,9 @@ pub type Part = piece(Piece) | ad | placement | town | product
 pub type Content = text(List<Part>) | line(FieldKind, number: Int) | small_print
 
 pub data Column { heading: Text, content: Content }
+
+// A column of the layout, and a slot in it that has no value in some row.
+pub data UnfilledColumn { heading: Text, unfilled: Unfilled }
 
 pub type Layout { pub readonly columns: List<Column> }
   // No copy slot is used twice.

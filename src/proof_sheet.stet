@@ -1,8 +1,10 @@
 // The sheet that tells the writer which ads were withheld or needed a fallback, and why.
 part proof_sheet_layout
 
-import ./ad { Ad, Obstacle, Outcome, UnfilledColumn }
+import ./ad { Ad, Obstacle }
 import ./deck { AdCopy, Field }
+import ./layout { UnfilledColumn }
+import ./outcome { Outcome }
 import ./placement { FieldKind, Placement }
 import ./tables { Listing }
 import ./template { Template, Unfilled }

@@ -1,7 +1,7 @@
 // What the proof sheet has to say of each ad. Only claims use this.
 part of proof_sheet
 
-// What became of one ad, for one row of data and one placement.
+// An outcome, with the copy and the row that it came from.
 pub spec data Made { ad_copy: AdCopy, listing: Listing, outcome: Outcome }
 
 pub spec fn Made.is_withheld(self) -> Bool { @outcome is not :complete(_) }

@@ -17,8 +17,8 @@ proof fn composed_ad_is_right(
 ) {
   require drafted.size == fields.size
   require every i, field in fields { is_drafted(drafted[i], field, row) }
-  claim if ad.compose(drafted, placement, place) returns outcome {
-    is_composed(outcome, fields, placement, place, row)
+  claim if ad.compose(drafted, placement, place) returns composed {
+    is_composed(Outcome.of(composed), fields, placement, place, row)
   }
 
   spec carrier = ad.carrier_of(drafted, place)
