@@ -58,16 +58,23 @@ pub type Ad {
     }
   }
   // The brand breaks none of those rules, and takes nothing from Headline 1.
-  claim if @branded is some(branded) {
-    @placement.counted(branded.text) <= @placement.headline
-      and (every text in branded.small_print { @small_print.has(text) })
-      and (every line in @lines {
-        if line.kind == :headline {
-          line.wording.text != branded.text and line.wording.key != branded.key
-        }
-      })
-      and starts_with_first_headline(branded, @lines)
-  }
+  claim if @branded is some(branded) { may_stand_in(branded, @lines, @small_print, @placement) }
+
+spec fn may_stand_in(
+  branded: Wording,
+  lines: [Line],
+  small_print: [Finished],
+  placement: Placement,
+) -> Bool {
+  placement.counted(branded.text) <= placement.headline
+    and (every text in branded.small_print { small_print.has(text) })
+    and (every line in lines {
+      if line.kind == :headline {
+        line.wording.text != branded.text and line.wording.key != branded.key
+      }
+    })
+    and starts_with_first_headline(branded, lines)
+}
 
 // A withheld ad has the lines before the field where nothing fit, and that field's obstacles.
 pub type Composed = complete(Ad) | withheld(Ad, obstacles: List<Obstacle>)
@@ -397,7 +404,7 @@ fn can_carry(draft: Draft, small_print: [Finished], placement: Placement) -> Boo
     and placement.length_with(wording.text, all) <= placement.description
 }
 
-fn Ad.has_headline(self, wording: Wording) -> Bool {
+pub fn Ad.has_headline(self, wording: Wording) -> Bool {
   @lines.any(line => line.kind == :headline and line.wording.key == wording.key)
 }
 
@@ -411,13 +418,6 @@ fn merge(texts: [Finished], more: [Finished]) -> List<Finished> {
   all
 }
 
-// It isn't too long, repeats no headline, and calls for no small print that the ad doesn't have.
-pub spec fn Ad.can_take(self, branded: Wording) -> Bool {
-  @placement.counted(branded.text) <= @placement.headline
-    and not (any line in @lines { line.kind == :headline and line.wording.key == branded.key })
-    and every text in branded.small_print { @small_print.has(text) }
-}
-
 pub spec fn Ad.differs_only_in_brand(self, other: Ad) -> Bool {
   @placement == other.placement
     and @small_print_place == other.small_print_place
@@ -425,17 +425,12 @@ pub spec fn Ad.differs_only_in_brand(self, other: Ad) -> Bool {
     and @small_print == other.small_print
 }
 
-// Exports this in place of Headline 1, if the ad can take it.
-pub fn Ad.offer_branded(edit self, take branded: Wording) {
-  proved require starts_with_first_headline(branded, @lines)
-  claim @branded == if @can_take(branded) { some(branded) } else { old @branded }
-  claim @differs_only_in_brand(old self)
+// Exports this in place of Headline 1. brand.stet decides when.
+pub fn Ad.set_branded(edit self, take branded: Wording) {
+  proved require may_stand_in(branded, @lines, @small_print, @placement)
+  claim @branded == branded and @differs_only_in_brand(old self)
 
-  if @placement.length(branded.text) <= @placement.headline
-      and not @has_headline(branded)
-      and branded.small_print.all(text => @small_print.has(text)) {
-    @branded = branded
-  }
+  @branded = branded
 }
 
 // What's exported for the line, where `number` counts the ad's lines of that kind from 1.

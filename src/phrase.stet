@@ -112,21 +112,6 @@ pub fn Searchable.mentions(self, phrase: Searchable) -> Bool {
   (phrase.summary & ~@summary) == 0 and search(@chars, phrase.chars)
 }
 
-// The plainer rule for a name, whose spaces and hyphens have to be there just as they are.
-pub spec fn has_exactly(text: [Char], name: [Char]) -> Bool {
-  any at in 0..text.size - name.size + 1 { text[at..at + name.size] == name }
-}
-
-pub fn Searchable.contains(self, name: Searchable) -> Bool {
-  claim result == has_exactly(@chars, name.chars)
-
-  for at in 0..@chars.size - name.chars.size + 1 {
-    if @chars[at..at + name.chars.size] == name.chars { return true }
-  }
-
-  false
-}
-
 fn search(text: [Char], phrase: [Char]) -> Bool {
   proved require is_straightened(text) and is_straightened(phrase)
   claim result == is_found(text, phrase)

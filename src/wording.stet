@@ -1,6 +1,6 @@
 // Drafts one of the writer's alternatives for one row of data, with the small print it calls for.
 import ./comparison { comparison_key }
-import ./phrase { has_exactly, stands_at }
+import ./phrase { stands_at }
 import ./readings { Readings, any_mentions, is_found_in_any, readings_of, readings_with_key }
 import ./template { Cells, Finished, Template, Unfilled }
 
@@ -84,18 +84,6 @@ pub type Wording {
   claim @key == comparison_key(@text)
 
 pub type Draft = ready(Wording) | unfilled(Unfilled) | unfilled_notice(name: Text, Unfilled)
-
-pub spec fn Wording.has_name(self, names: Readings) -> Bool {
-  any text in readings_with_key(@text, @key) {
-    any name in names { has_exactly(text.chars, name.chars) }
-  }
-}
-
-pub fn Wording.contains(self, names: Readings) -> Bool {
-  claim result == @has_name(names)
-
-  readings_with_key(@text, @key).any(text => names.any(name => text.contains(name)))
-}
 
 // The rule for calling for small print. `readings` are those of the alternative's filled text, so
 // an offer that comes from the data counts too.
