@@ -432,35 +432,3 @@ pub fn Ad.set_branded(edit self, take branded: Wording) {
 
   @branded = branded
 }
-
-// What's exported for the line, where `number` counts the ad's lines of that kind from 1.
-pub spec fn Ad.exported(self, line: Line, number: Int) -> [u8] {
-  if line.kind == :headline and number == 1 and @branded is some(branded) {
-    branded.text.bytes
-  } else if @small_print_place == :in_description
-      and line.kind == :description
-      and number == 1
-      and not @small_print.is_empty() {
-    line.wording.text.bytes + " ".bytes + @small_print.map(text => text.bytes).join(" ")
-  } else {
-    line.wording.text.bytes
-  }
-}
-
-pub fn Ad.exported_text(self, line: Line, number: Int) -> Text {
-  claim result.bytes == @exported(line, number)
-  claim if @lines.filter(other => other.kind == line.kind).get(number - 1) == line {
-    @placement.counted(result) <= @placement.limit(line.kind)
-  }
-
-  if line.kind == :headline and number == 1 and @branded is some(branded) { return branded.text }
-  is_carrier = @small_print_place == :in_description and line.kind == :description and number == 1
-  if not is_carrier or @small_print.is_empty() { return line.wording.text }
-  small_print = @small_print.join(" ")
-  text = "{line.wording.text} {small_print}"
-  proof placement.joined_text_is_counted(@placement, @small_print, small_print)
-  prove text.char_list() == line.wording.text.char_list() + [' '] + small_print.char_list()
-  prove @placement.counted(text) == @placement.counted_joined([line.wording.text] + @small_print)
-  prove @lines.filter(other => other.kind == line.kind).get(0) == first_description(@lines)
-  text
-}

@@ -1,3 +1,4 @@
+import ./export { exported_text }
 import ./helpers { draft_in, notice_of }
 import ./wording { RowContext }
 
@@ -84,12 +85,7 @@ test "a withheld ad says what stopped each draft" {
 // The ad's lines as they're exported, with its small print inside Description 1.
 fn carried(fields: [Candidates], placement: Placement = search) -> Text {
   :complete(ad) = compose(fields, placement, :in_description) else return "withheld"
-  var texts = List<Text>()
-  for at, line in ad.lines {
-    texts.push(ad.exported_text(line, ad.lines[..=at].count(other => other.kind == line.kind)))
-  }
-
-  texts.join("|")
+  List.filled_by(ad.lines.size, at => exported_text(ad, at)).join("|")
 }
 
 test "Description 1 carries all the small print in order, and has no space without any" {

@@ -1,5 +1,6 @@
 import unicode
 import ./ad { Candidates }
+import ./export { exported_text }
 import ./helpers { draft_in, notice_of }
 import ./placement { Placement }
 import ./template { Flaw }
@@ -21,8 +22,7 @@ fn branded(name: Str, headlines: [Str], placement: Placement = search) -> List<T
   :complete(plain) = ad.compose(fields, placement, :own_column) else panic("the ad is withheld")
   var made = plain
   read(name).add_to(edit made, row)
-  var texts = List<Text>()
-  for at, line in made.lines { texts.push(made.exported_text(line, at + 1)) }
+  texts = List.filled_by(made.lines.size, at => exported_text(made, at))
   texts + made.small_print.map(text => "{text}")
 }
 

@@ -3,6 +3,7 @@ part proof_sheet_layout
 
 import ./ad { Ad, Obstacle }
 import ./deck { AdCopy, Field }
+import ./export { exported, exported_text, line_number }
 import ./layout { UnfilledColumn }
 import ./outcome { Outcome }
 import ./placement { FieldKind, Placement }
@@ -108,8 +109,7 @@ fn describe_lines(ad_copy: AdCopy, listing: Listing, ad: Ad) -> Text {
         + range_list(0, at).flat_map(i => chosen_line(ad_copy.fields, ad, i))
 
     spec before = text
-    exported = ad.exported_text(line, field_number(ad_copy.fields, at))
-    text.add("  {label(ad_copy.fields, at)}: {exported}\n")
+    text.add("  {label(ad_copy.fields, at)}: {exported_text(ad, at)}\n")
     text.add(describe_obstacles(ad_copy.fields[at], line.passed_over, ad.placement))
     prove text.bytes == before.bytes + chosen_line(ad_copy.fields, ad, at)
   }
@@ -121,12 +121,8 @@ fn describe_lines(ad_copy: AdCopy, listing: Listing, ad: Ad) -> Text {
 fn label(fields: [Field], at: Int) -> Text {
   claim result.bytes == column_name(fields, at)
 
-  fields[at].kind.heading(field_number(fields, at))
-}
-
-fn field_number(fields: [Field], at: Int) -> Int {
   kind = fields[at].kind
-  fields[..=at].count(field => field.kind == kind)
+  kind.heading(fields[..=at].count(field => field.kind == kind))
 }
 
 fn describe_obstacles(field: Field, obstacles: [Obstacle], placement: Placement) -> Text {

@@ -92,7 +92,7 @@ spec fn chosen_line(fields: [Field], ad: Ad, at: Int) -> [u8] {
   "  ".bytes
     + column_name(fields, at)
     + ": ".bytes
-    + ad.exported(line, fields[..at].count(other => other.kind == field.kind) + 1)
+    + exported(ad, line, line_number(ad, at))
     + "\n".bytes
     + rejections(field, line.passed_over, ad.placement)
 }

@@ -2,6 +2,7 @@
 part proofs/upload
 
 import ./ad { Ad, Line, first_description }
+import ./export { exported, exported_text }
 import ./layout { Column, Content, Layout, Part }
 import ./placement { FieldKind }
 import ./tables { Listing }
@@ -29,7 +30,7 @@ spec fn part_bytes(part: Part, name: Str, listing: Listing, ad: Ad) -> [u8] {
 // Such as the ad's second headline. It's blank if the ad has fewer.
 spec fn numbered_line(ad: Ad, kind: FieldKind, number: Int) -> [u8] {
   line = ad.lines.filter(line => line.kind == kind).get(number - 1) else return []
-  ad.exported(line, number)
+  exported(ad, line, number)
 }
 
 spec fn as_csv(cells: [[u8]]) -> [u8] {
@@ -135,7 +136,7 @@ fn line_cell(ad: Ad, kind: FieldKind, number: Int) -> Text {
     seen += 1
     if seen == number {
       proof filter_join(ad.lines[..at + 1], ad.lines[at + 1..], other => other.kind == kind)
-      return ad.exported_text(line, number)
+      return exported_text(ad, at)
     }
   }
 
