@@ -1,5 +1,5 @@
 // The sheet that tells the writer which ads were withheld or needed a fallback, and why.
-part proof_sheet_layout
+part proof_sheet_spec
 
 import ./ad { Ad, Obstacle }
 import ./deck { AdCopy, Field }
@@ -73,7 +73,7 @@ pub fn ProofSheet.write<E>(self, add: fn([u8]) fails E) {
 
 // All that `write` writes. It's for claims and tests, since a run can't spare the memory.
 pub fn ProofSheet.written(self) -> List<u8> {
-  claim result == @layout()
+  claim result == @contents()
 
   var bytes = List<u8>()
   @write(piece => bytes.extend(piece))

@@ -167,7 +167,7 @@ pub spec fn Wording.is_drafted_from(self, alternative: Alternative, row: RowCont
   alternative.template.fills_to(row.cells, @text)
     and every notice in row.notices {
       if needs(alternative, readings_with_key(@text, @key), notice, row.cells) {
-        @carries(notice, row.cells)
+        @has_small_print(notice, row.cells)
       }
     }
     and every text in @small_print {
@@ -178,7 +178,7 @@ pub spec fn Wording.is_drafted_from(self, alternative: Alternative, row: RowCont
     }
 }
 
-spec fn Wording.carries(self, notice: Notice, cells: Cells) -> Bool {
+spec fn Wording.has_small_print(self, notice: Notice, cells: Cells) -> Bool {
   any text in @small_print { notice.template.fills_to(cells, text) }
 }
 
@@ -258,7 +258,7 @@ pub proof fn exact_offer_has_small_print(
       and readings_of(offer) returns _
       and readings_with_key(wording.text, wording.key) returns _
       and stands_at(wording.key, comparison_key(offer), at) {
-    wording.carries(notice, row.cells)
+    wording.has_small_print(notice, row.cells)
   }
 
   if trigger.template.fill(row.cells) returns offer

@@ -20,7 +20,7 @@ pub spec fn ProofSheet.shows(self, ads: [Made]) -> Bool {
     and @first_choices + @fallbacks.ads + @withheld.ads == ads.size
 }
 
-pub spec fn ProofSheet.layout(self) -> [u8] {
+pub spec fn ProofSheet.contents(self) -> [u8] {
   @totals()
     + "\n".bytes
     + (if @withheld.ads > 0 { "\nWITHHELD\n".bytes } else { [] })
