@@ -167,7 +167,7 @@ pub fn Template.fill(self, cells: Cells) -> Finished {
 }
 
 // Returns the piece's words or its slot's value, or fails with Unfilled.
-pub fn Piece.fill(self, cells: Cells) -> read Finished {
+pub inline fn Piece.fill(self, cells: Cells) -> read Finished {
   claim succeeds == @can_fill(cells)
   claim if succeeds { result.bytes == @filled(cells) }
   claim if fails unfilled { self == :slot(unfilled.slot) and unfilled.is_true_of(cells) }

@@ -118,7 +118,7 @@ pub spec fn finds(phrase: Template, alternative: Alternative, cells: Cells) -> B
 
 // Whether the wording calls for the row's notice at this position. Each of that notice's phrases
 // that finds the wording is added to `used`.
-fn RowContext.is_called_for(
+inline fn RowContext.is_called_for(
   self,
   position: Int,
   alternative: Alternative,
