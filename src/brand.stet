@@ -1,8 +1,8 @@
 // Puts the client's name at the end of Headline 1, once an ad's wordings are chosen.
 import ./ad { Ad, first_headline }
 import ./readings { Readings, readings_of, readings_with_key }
-import ./template { Cells, Finished, Template, Value }
-import ./wording { Alternative, Draft, Notice, RowContext, Wording }
+import ./template { Finished, Template, Value }
+import ./wording { Alternative, Draft, RowContext, Wording }
 
 pub type Brand { name: Value, readings: Readings }
   claim readings_of(@name) returns _ and @readings == readings_of(@name)

@@ -3,7 +3,7 @@ import ./ad { Candidates }
 import ./export { exported_text }
 import ./helpers { draft_in, notice_of }
 import ./placement { Placement }
-import ./template { Flaw }
+import ./template { Cells, Flaw }
 
 const search = Placement { name: "search", wide: 2, headline: 30, description: 0, small_print: 60 }
 

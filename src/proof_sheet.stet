@@ -8,7 +8,7 @@ import ./layout { UnfilledColumn }
 import ./outcome { Outcome }
 import ./placement { FieldKind, Placement }
 import ./tables { Listing }
-import ./template { Template, Unfilled }
+import ./template { Unfilled }
 
 type Section { ads: Int = 0, text: Text = "" }
 

@@ -1,7 +1,7 @@
 // The upload table: CSV with every cell in quotes, and a row for each ad.
 part proofs/upload
 
-import ./ad { Ad, Line, first_description }
+import ./ad { Ad, Line }
 import ./export { exported, exported_text }
 import ./layout { Column, Content, Layout, Part }
 import ./placement { FieldKind }
