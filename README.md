@@ -1,25 +1,85 @@
 # adcopy
 
-Expands a copywriter's tagged records into a bulk upload table. For each town, product and
-placement, it picks the first wording of each field that fits, and attaches the small print that the
-wording calls for. It never cuts text.
+adcopy is a command for agency copywriters who need one campaign's ads for many towns and products.
+You write each headline and description once, with slots for a town, a product or a price, and follow
+it with shorter fallbacks. adcopy fills the slots from your client's data, and makes an ad for each row
+and each *placement*, which is a place where ads run, such as search results or a banner.
+
+Each field gets your first wording that fits that placement, along with any small print that the
+wording calls for. Text is never cut. You get a table to upload to the ad platform, and a proof sheet
+that shows where a fallback was needed.
+
+The rules for choosing wordings, keeping within the limits and attaching small print are proved.
+Reading and saving the files, and the handling of case and accents, are only tested.
+[How sure it is](#how-sure-it-is) has the details.
+
+## A first campaign
+A campaign has three files, and example/ has one of each. The copy, example/copy.txt, includes these
+lines:
+
+    small print: finance
+    text: Credit subject to status.
+    when: 0% APR
+
+    small print: sale
+    text: Ends {sale ends}.
+
+    ad: spring
+    placements: search, banner
+    headline: {product} in {town}
+          or: {product} near you
+          or: {product}
+    headline: {product} from {price} [sale]
+          or: From {price} [sale]
+          or: Visit Alder's
+    description: Spread the cost with 0% APR at our {town} showroom.
+             or: Made to last since 1920.
+
+The client's data, example/data.csv, has four rows, and starts like this:
+
+    town,product,price,sale ends,url
+    Ely,Sofas,£299,31 March,https://alder.example/sofas
+
+The limits, example/limits.csv, say how many characters each placement allows:
+
+    placement,headline,description,small print,wide
+    search,30,90,60,2
+    banner,23,45,0,1
+
+Build the program with the Stet toolchain, and run it, both from this folder:
 
     stet build
     tmp/main example/copy.txt --data example/data.csv --limits example/limits.csv --out tmp/ads
 
-That prints `8 ads exported, 6 with fallbacks. 0 ads withheld.` and writes two files in tmp/ads.
+That prints `8 ads exported, 6 with fallbacks. 0 ads withheld.` and writes two files. The table,
+tmp/ads/upload.csv, starts like this:
 
-Two options, apart or together, give a table that a platform takes as it is:
+    "Ad","Placement","Town","Product","Headline 1","Headline 2","Description 1","Small print"
+    "spring","search","Ely","Sofas","Sofas in Ely","Sofas from £299","Spread the cost with 0% APR at our Ely showroom.","Ends 31 March. Credit subject to status."
+    "spring","banner","Ely","Sofas","Sofas in Ely","Visit Alder's","Made to last since 1920.",""
+
+The banner has neither offer, and the proof sheet, tmp/ads/proof.txt, says why:
+
+    spring / banner / Ely / Sofas (data line 2)
+      Headline 1: Sofas in Ely
+      Headline 2: Visit Alder's
+        not "Sofas from £299": the small print would come to 14, and the limit is 0
+        not "From £299": the small print would come to 14, and the limit is 0
+      Description 1: Made to last since 1920.
+        not "Spread the cost with 0% APR at our Ely showroom.": its length is 48, and the limit is 45
+
+There are three more options, which you can combine:
 - `--only PLACEMENT` makes and counts just that placement's ads. The warnings and the standard columns
   are the same as without it.
 - `--layout FILE` gives upload.csv [your own columns](#your-own-columns).
+- `--brand NAME` puts [the client's name](#the-clients-name) on the first headline.
 
-With or without them, `--brand NAME` puts [the client's name](#the-clients-name) on the first headline.
 Giving any option twice is a mistake, even with the same value.
 
 ## What it reads
 All the files are UTF-8. The tables are CSV with a header row, separated by commas, semicolons or
-tabs. Case doesn't matter in tags or in the names of columns, placements and small print.
+tabs. Case doesn't matter in tags or in the names of columns, placements and small print, apart from
+[some Turkish and Greek names](#names-and-widths).
 
 **The data** has a row for each town and product. It needs the columns `town` and `product`, and any
 column can fill a slot. A cell has no value if it's blank, or if it's a spreadsheet error: once
@@ -29,23 +89,8 @@ as `#1 for sofas`, are used as written. That includes other errors, such as the 
 
 **The limits** have a row for each placement. `small print` is the room for all of an ad's small
 print together, and `wide` says whether a wide character, such as 東, counts as 1 or 2.
-❤ and ™ always count as 1.
-
-    placement,headline,description,small print,wide
-    search,30,90,60,2
-    banner,23,45,0,1
 
 **The copy** has a tag on each line, or `#` for a comment. Indentation and blank lines are ignored.
-
-    small print: sale
-    text: Ends {sale ends}.
-    when: half price
-
-    ad: spring
-    headline: {product} from {price} in {town} [sale]
-          or: Half price {product}
-          or: {product}
-    description: Made to last since 1920.
 
 | Write | To |
 |-|-|
@@ -58,26 +103,15 @@ print together, and `wide` says whether a wide character, such as 東, counts as
 | `[[`, `]]` | get a plain bracket |
 | `small print: NAME` | start a piece of small print |
 | `text:` | give its words, which may have slots |
-| `when: PHRASE` | attach it to any wording that contains the phrase once it's filled in. `when: {price}` catches every line that quotes the price |
+| `when: PHRASE` | attach it to any wording that contains the phrase once it's filled in. The phrase may have slots too |
 
 A wording *fits* if it's within its limit, it doesn't repeat an earlier headline, every slot in it and
 in its small print has a value, and there's room left for that small print. Fields are chosen in the
-order they're written. If nothing fits one, that ad is withheld.
-
-In comparing headlines, case and a character's form make no difference, ‘ and ’ count as ', and i, ı,
-I and İ are one letter. So "İNDİRİM" repeats "İndirim", and "½ price" repeats "1/2 price". Other
-accents, and hyphens, tell headlines apart.
+order they're written. If nothing fits one, that ad is *withheld*, even if another choice for an
+earlier field would have saved it. The other ads are still exported.
 
 ### How a `when:` phrase is found
-- Case, invisible characters and a character's form, such as its width, make no difference. The
-  hyphen -, the dashes U+2010 to U+2015 and the minus sign U+2212 all count as the same hyphen, and
-  ‘ and ’ count as '.
-- A fraction sign, or the fraction slash U+2044, counts as typed with a /. So `1/2 price` finds
-  "½ price", and the reverse.
-- Accents make no difference, and the dotless ı counts as i, so `indirim` finds "İNDİRİM" and
-  `réduction` finds "REDUCTION". The price is that `kış` also finds "kişi". An accent is any of the
-  marks U+0300 to U+036F, typed separately or as part of a letter. Other marks count: `ハ` doesn't
-  find "パ", nor `하` "한", nor `कम` "काम".
+- Case and accents make no difference. [The fine points](#the-fine-points-of-unicode) are below.
 - A *gap* is a run of spaces and hyphens. A gap inside the phrase matches any gap in the wording, or
   none, so `cash back` finds "cash-back" and "cashback". Between two digits there has to be one:
   `1-2 days` doesn't find "12 days".
@@ -85,20 +119,19 @@ accents, and hyphens, tell headlines apart.
   digits. So `0% APR` finds "0 % APR", but `free` doesn't find "Golf reels", and `cashback` doesn't
   find "cash back".
 - A hyphen at either end of the phrase isn't a gap, and has to be there: `-20%` doesn't find "20%".
-- A phrase that a line shows letter for letter is found whatever separate character follows it, so
-  `무료` finds "무료ㄳ". It doesn't find "무룡", whose last syllable is another.
 - A phrase counts inside a longer word ("free" in "Freeport"), but one that starts with a digit
   doesn't count straight after another. `0% APR` is found in "£299 0% APR", but not in "10% APR".
+- For the same reason, `when: {price}` doesn't catch every line that quotes the price. It misses 499
+  straight after a digit, as in `{product}{price}` with the product PS5.
 - A decimal point isn't part of a number. `0% APR` finds "5.0% APR", so that it can't miss
   "0.0% APR".
-- Digits that look different are separate numbers, as if a space stood between them. So `0% APR` is
-  found in "①0% APR", and `2980万円` in "70㎡2980万円".
 - The phrase has to lie within one field.
 - The phrase is all the rest of its line, including any quotes, commas or #.
 - A phrase with a slot finds nothing in a row where that slot has no value. So with a blank
   discount, `{discount} off` doesn't find a typed "20% off".
 
-**Other spellings need their own `when:`.** `half price` doesn't find "1/2 price".
+**Other spellings need their own `when:`.** `half price` doesn't find "1/2 price". Another sign inside
+a phrase hides it too, so `50% off` misses "50%* off", and `don't pay` misses "Don´t pay".
 
 ### Warnings
 Once both files are written, each `when:` that found nothing in the whole run gets a line on
@@ -116,11 +149,8 @@ gets no warning, even if it misses another.
 Placement, Town, Product, Headline 1 and so on, Description 1 and so on, and Small print. Nothing is
 escaped for a spreadsheet, which may run a cell that starts with = or - as a formula.
 
-**proof.txt** lists the withheld ads, and then those that needed a fallback:
-
-    spring / search / Bury St Edmunds / Oak dining tables (data line 3)
-      Headline 1: Oak dining tables near you
-        not "Oak dining tables in Bury St Edmunds": its length is 36, and the limit is 30
+**proof.txt** lists the withheld ads, and then those that needed a fallback. It says why each wording
+was passed over.
 
 If upload.csv or proof.txt is a symbolic link, the run is refused with exit code 3, and writes nothing.
 Give `--out` the folder that the link leads to. That folder may itself be reached through a link. A
@@ -208,9 +238,53 @@ Headline 1 is left as it is if:
 NAME is trimmed, and otherwise used as written. It has no slots, and brackets are plain text. A NAME
 that's blank, or has a brace or a control character, is a mistake.
 
+## What to watch out for
+- Ditto marks (") in two rows of a table are read as one quoted cell, which swallows a row.
+- If you join two data files, remove the second one's header. One with other names, such as
+  `city,product`, becomes an ad.
+- A layout's `{product}` can repeat a headline, since only the copy's headlines are compared.
+- An unknown column in the limits is ignored.
+- A second run resets upload.csv's permissions, so a private table may become readable by others.
+- `--out ads/.` is refused, so write `--out ads`. With `--out .`, an input that's a link to another
+  folder is refused too.
+
+## The fine points of Unicode
+
+### Names and widths
+Case does matter in some Turkish and Greek names. `{FİYAT}` doesn't name the column `Fiyat`, nor
+`{ΤΙΜΗ}` the column `Τιμή`, so type such a name the same way everywhere.
+
+An emoji that's normally drawn as text, such as ❤ or ™, always counts as 1.
+
+### Comparing headlines
+Case, invisible characters and a character's form, such as its width, make no difference. A run of
+spaces counts as one, ‘ and ’ count as ', and i, ı, I and İ are one letter. So "İNDİRİM" repeats
+"İndirim", "kiş" repeats "kış", and "½ price" repeats "1/2 price". Other accents, hyphens and a missing
+space tell headlines apart. So "Réduction" and "REDUCTION" are two headlines, and "Half price",
+"Half-price" and "Halfprice" are three. Descriptions may repeat.
+
+### Finding a phrase
+- Case, invisible characters and a character's form, such as its width, make no difference. The
+  hyphen -, the dashes U+2010 to U+2015 and the minus sign U+2212 all count as the same hyphen, and
+  ‘ and ’ count as '.
+- A fraction sign, or the fraction slash U+2044, counts as typed with a /. So `1/2 price` finds
+  "½ price", and the reverse.
+- Accents make no difference, and the dotless ı counts as i, so `indirim` finds "İNDİRİM" and
+  `réduction` finds "REDUCTION". The price is that `kış` also finds "kişi". An accent is any of the
+  marks U+0300 to U+036F, typed separately or as part of a letter. Other marks count: `ハ` doesn't
+  find "パ", nor `하` "한", nor `कम` "काम".
+- A phrase that a line shows letter for letter is found whatever separate character follows it, so
+  `무료` finds "무료ㄳ". It doesn't find "무룡", whose last syllable is another.
+- Digits that look different are separate numbers, as if a space stood between them. So `0% APR` is
+  found in "①0% APR", and `2980万円` in "70㎡2980万円".
+
 ## How sure it is
-**Proved,** from the inputs as they were read to the bytes of the two outputs. Here a *line* is one of
-an ad's headlines or descriptions.
+A rule that's *proved* has been checked by Stet's prover for every possible input. One that's *tested*
+has been tried on examples, and often on random inputs too.
+
+### What's proved
+The proofs run from the inputs, as they were read, to the bytes of the two outputs. Here a *line* is
+one of an ad's headlines or descriptions.
 - Every ad is made once for each data row and each of its placements, in that order. `--only`
   takes away the other placements, and changes nothing else in the copy.
 - Each line is the writer's earliest wording for that field that fits, whole, with every slot filled.
@@ -240,7 +314,7 @@ an ad's headlines or descriptions.
   lists each wording that was passed over, or a column that couldn't be filled, with a reason that's
   true. It shows each line as exported. Its totals count each ad once.
 
-**Where the proofs stop.**
+### Where the proofs stop
 - An offer is known only by its `[NAME]` or a `when:` phrase, and only in a line. One that's spelled
   another way gets no small print. Nor does one inside small print, or in a layout's cell that has no
   copy slot.
@@ -251,27 +325,47 @@ an ad's headlines or descriptions.
 - Which characters are wide, letters or digits isn't proved.
 - Nothing is proved of a run that crashes or runs out of memory.
 
-**Checked by a type,** at run time where need be: no wording or small print contains a brace, and no
-data cell that's one of the ten spreadsheet errors fills a slot, or is a town or a product. That each
-`[NAME]` names some small print is checked as the copy is read, and again whenever the wording is used.
+### What's checked as it runs
+Types ensure, with a check at run time where need be, that no wording or small print contains a brace,
+and that no data cell that's one of the ten spreadsheet errors fills a slot, or is a town or a product.
+That each `[NAME]` names some small print is checked as the copy is read, and again whenever the
+wording is used.
 
-**Only tested:**
-- Reading the input files, including which cells have no value, and why. Drawn wordings and tables
-  have to read back as they were typed.
-- What each slot in a layout names, the messages for its mistakes, and finding the `--only` placement
-  by its name.
-- Reading the NAME of `--brand`, and printing the line with its count.
-- That the proof sheet lists every column that a row can't fill, if there are several.
-- Evening out case and form, which is tried on every character, and telling where one number ends
-  and the next begins. Fractions, apostrophes and the kinds of i are compared with hand-written tables.
-- That evening out never hides a phrase by joining it to the separate character after it. Every
-  character up to U+1FFFF is tried after four phrases.
-- Taking off accents, which is tried on every letter and mark.
-- Printing the warnings: their words, their line numbers, and that only a run that wrote both files
-  gives any.
-- Which characters are wide, by examples.
-- The order of one line's pieces of small print, that the standard columns have none to spare, and
-  that a CSV reader gets its cells back.
-- Exit codes, and saving the two files, through crashes, simultaneous runs and links.
-- That the steps work together. Both outputs are compared, byte for byte, with a plain model's, for
-  drawn campaigns of several ads, rows and placements, with and without each option.
+### What's only tested
+- Reading the input files is tested, including which cells have no value, and why. Random wordings and
+  tables have to read back as they were typed.
+- Examples test what each slot in a layout names, the messages for its mistakes, finding the `--only`
+  placement by its name, reading the NAME of `--brand`, and printing the line with its count.
+- Evening out case and form is tried on every character, and taking off accents on every letter and
+  mark. Fractions, apostrophes, the kinds of i and where one number ends are compared with hand-written
+  tables. Examples test which characters are wide.
+- Evening out mustn't hide a phrase by joining it to the separate character after it. Every character
+  up to U+1FFFF is tried after four phrases.
+- Tests check the warnings' words and line numbers, and that only a run that wrote both files gives
+  any.
+- They check the order of one line's pieces of small print, that the standard columns have none to
+  spare, that a CSV reader gets its cells back, and that the proof sheet lists every column that a row
+  can't fill.
+- The exit codes are tested, and so is saving the two files, through crashes, simultaneous runs and
+  links.
+- To test that the steps work together, both outputs are compared, byte for byte, with a plain model's.
+  That's done for random campaigns of several ads, rows and placements, with and without each option.
+
+## Working on the code
+These two commands check the proofs and run the tests. slow/slots.sh tries a large campaign, and is
+run by hand.
+
+    stet prove --thorough
+    stet test --thorough --scripts
+
+| Step | Modules in src/ |
+|-|-|
+| Read the command line and the files, and save the outputs | main |
+| Parse the inputs | deck, tables, sheet, layout, template |
+| Make every ad, by the steps below | expand, outcome |
+| Fill each wording, and find its small print | wording, readings, comparison, accents, phrase |
+| Choose the wordings that fit, and add the brand | ad, placement, brand |
+| Write the table and the proof sheet | export, upload, proof_sheet |
+
+A module's tests are beside it, in a .tests file. Those in src/main.tests and src/end_to_end/ run the
+whole command on a simulated machine, and the scripts in test/ run the built program.
