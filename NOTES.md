@@ -1,8 +1,5 @@
 # Notes
 
-## Open questions
-None.
-
 ## Rules that must always hold
 1. Each field uses my earliest wording that fits, and an ad is withheld only if a field has none, or
    a data slot in my layout has no value in its row.
@@ -25,80 +22,70 @@ None.
    whole.
 10. The brand is added whole or not at all, and only to an exported ad's Headline 1. It never causes
     a fallback or costs me an ad.
-11. No run leaves its proof sheet beside another run's table, with links or without.
+11. No run leaves its proof sheet beside another run's table, with links or without. One that's cut
+    short may leave no upload.csv.
 
 ## Other rules
-The owner has settled the first thirteen.
-- "Fits" means more than length. A wording is also passed over if one of its slots has no value, if
-  it repeats an earlier headline, or if its small print can't be attached.
-- An earlier field never gives way to a later one, except to leave Description 1 room for small print
-  that goes inside it. So an ad can be withheld although another combination would do.
-- If nothing fits a field, that ad is withheld whole, and the others are exported.
-- Small print has a length limit of its own. It has its own column too, unless the layout has no
-  `{small print}`. Only then does it go inside Description 1, where both limits apply.
-- Wide characters are Unicode's wide and full-width ones, and emoji. Those of ambiguous width, such
-  as ★ and ①, count as 1.
-- An emoji that's normally drawn as text, such as ❤ or ™, counts as 1.
-- A phrase whose slot has no value finds nothing in that row.
-- A decimal point isn't part of a number. `0% APR` finds "5.0% APR", so that it can't miss
-  "0.0% APR".
-- `cashback` doesn't find "cash back".
-- The list of spreadsheet errors doesn't grow, so `#NV` is exported as written.
-- Nothing in upload.csv is escaped for a spreadsheet.
-- The brand is left off where it would repeat a headline, or bring in an offer whose small print the
-  ad lacks. Small print is never attached for the brand's sake.
-- The brand isn't a wording, so a `when:` that finds only the brand is still warned of.
-- Length counts code points, so a separate accent and each part of a joined emoji count too. The
-  selector that turns ❤ into a picture counts as 1, and so does each of a flag's two letters.
-- Headlines are the same if they differ only in case, invisible characters or a character's form,
-  such as its width, or ½ for 1/2. A run of spaces counts as one space, ‘ and ’ count as ', and i, ı,
-  I and İ are one letter, so "kiş" repeats "kış". Other accents and hyphens count, so "Half price",
-  "Half-price" and "Halfprice" are three headlines, and "Réduction" and "REDUCTION" are two.
-  Descriptions may repeat.
-- A dot above that's typed separately on any i is that letter's own dot.
-- ß is the same as ss, in a headline or a `when:` phrase, since the capitals of both are SS.
-- Two digits are one number if both are ordinary, of any width, or both raised, lowered or circled.
-  Any others, and those in signs such as ⑩, ½ and ㎡, are read with a space between, in a headline
-  or a `when:` phrase. So "10²" and "102" are two headlines, and "1½" is "1 1/2".
-- An accent that's typed separately is set aside wherever it stands, even on a digit. A sign that
-  isn't a letter, such as ≠ or ´, stays whole. A phrase that's nothing but accents keeps them.
-- The accent under the Greek ᾳ is a letter in capitals, so `ᾠδή` finds both "ΩΔΗ" and "ΩΙΔΗ".
-- Korean letters that stand alone are read both apart and as the syllable they'd spell, so `무료`
-  finds "ㅁㅜㄹㅛ" as well as "무료ㄳ". Headlines are compared only as syllables.
-- The half-width marks ﾞ and ﾟ aren't separate characters, so `ハ` doesn't find "ﾊﾟ".
-- Around a gap in a `when:` phrase or a wording, letters and digits are those of any script, and a
-  mark such as a vowel sign counts as a letter. Only 0 to 9 keep a phrase from starting mid-number.
-- If a `when:` phrase starts or ends with several hyphens, only the outermost has to be there.
-- Small print has no fallbacks, and doesn't call for other small print. An ad has each piece once, in
-  the order that its fields need them, with a space between that counts toward the limit.
-- A cell is trimmed, and otherwise used as written, so a price needs its own currency sign. One that's
-  blank or a spreadsheet error, or has a brace or a control character, fills no slot. As a town or a
-  product, it's a mistake.
+These are the rules that neither SPEC.md nor README.md gives.
+
+### Reading the inputs
 - A slot that names no column is a mistake, and so is an unknown tag, placement or small print. The
   first mistake stops the run, and leaves any earlier output as it was.
 - A line ends at LF or CR LF. A comment with any other line break inside it, such as a lone CR, is a
   mistake, since it would hide what looks like the next line.
 - An ad can't contain a brace, so a platform's own `{keyword}` insertion can't be written.
+- A cell is trimmed, and otherwise used as written, so a price needs its own currency sign. One that
+  has a brace or a control character has no value, like a blank one.
+- A cell or the brand is trimmed before it's checked. One that's all invisible is blank, and a
+  full-width brace is a brace. A brand that isn't UTF-8 is a mistake.
 - Blank rows are skipped. Two rows with the same town and product each get their own ads.
 - A second header among the data's rows, as when two files are joined, is a mistake. That's a row
   with the cells "town" and "product", whose own town or product is a column's name.
-- The upload table is ordered by ad, then data row, then placement. It has CR LF line endings and no
-  byte-order mark.
-- A run that's cut short may leave no upload.csv, but never one beside another run's proof.txt.
-- A run that would overwrite one of its inputs, including the layout, is refused.
-- If no ad runs in the `--only` placement, the table has just its header, and the exit code is 0.
+
+### Length and small print
+- Length counts code points, so a separate accent and each part of a joined emoji count too. The
+  selector that turns ❤ into a picture counts as 1, and so does each of a flag's two letters.
+- Wide characters are Unicode's wide and full-width ones, and emoji that are normally drawn as
+  pictures. Those of ambiguous width, such as ★ and ①, count as 1.
+- Small print has no fallbacks, and doesn't call for other small print. An ad has each piece once, in
+  the order that its fields need them, with a space between that counts toward the limit.
+
+### Comparing headlines and finding phrases
+- In both, ß is the same as ss, since the capitals of both are SS, and a dot above that's typed
+  separately on any i is that letter's own dot.
+- In both, two digits are one number if both are ordinary, of any width, or both raised, lowered or
+  circled. Any others, and those in signs such as ⑩, ½ and ㎡, are read with a space between. So "10²"
+  and "102" are two headlines, and "1½" is "1 1/2".
+- Korean letters that stand alone are compared in headlines only as the syllable they'd spell. In
+  finding a phrase they're also read apart, so `무료` finds both "ㅁㅜㄹㅛ" and "무료ㄳ". The
+  half-width marks ﾞ and ﾟ aren't separate characters, so `ハ` doesn't find "ﾊﾟ".
+- In finding a phrase, an accent that's typed separately is set aside wherever it stands, even on a
+  digit. A sign that isn't a letter, such as ≠ or ´, stays whole. A phrase that's nothing but accents
+  keeps them. The accent under the Greek ᾳ is a letter in capitals, so `ᾠδή` finds both "ΩΔΗ" and
+  "ΩΙΔΗ".
+- Around a gap in a phrase or a wording, letters and digits are those of any script, and a mark such
+  as a vowel sign counts as a letter. Only 0 to 9 keep a phrase from starting mid-number.
+- If a phrase starts or ends with several hyphens, only the outermost has to be there.
+
+### The brand
+- The brand isn't a wording. Small print is never attached for its sake, and a `when:` that finds only
+  the brand is still warned of.
+- In looking for the brand in Headline 1, accents and Korean letters are read as for a phrase, but
+  spaces and hyphens as for a headline. So "Ash-Co" and "AshCo" don't contain "Ash Co".
+
+### The layout
 - A layout's headings and values are trimmed. A control character in either is a mistake, and so is a
   brace in a heading.
 - A copy slot's number is in plain digits, after one space. `{headline 01}` and `{headline 0}` aren't
   copy slots, so they're unknown unless the data has such a column.
 - `{ad}` and `{placement}` give the names as the copy and the limits spell them, even `#REF!`. In the
-  copy, those slots still name the data's columns.
+  copy, those slots name the data's columns.
 - For an ad that's withheld over the layout, the proof sheet gives each column that can't be filled,
   with its first slot that has no value, and no wordings. The row is still searched for the warnings.
 - Where small print goes inside Description 1, the proof sheet also lists it on its usual line. A
   withheld ad's Description 1 is shown with the small print so far.
-- The brand is looked for in Headline 1 as headlines are compared, but with accents set aside and
-  Korean letters read as for a `when:` phrase. So width, invisible characters and runs of spaces make
-  no difference, but "Ash-Co" and "AshCo" don't contain "Ash Co".
-- The brand is trimmed before it's checked, like a cell. One that's all invisible is blank, and a
-  full-width brace is a brace. One that isn't UTF-8 is a mistake too.
+
+### The outputs
+- The upload table has CR LF line endings and no byte-order mark.
+- If no ad runs in the `--only` placement, the table has just its header, and the exit code is 0.
+- A run that would overwrite one of its inputs, including the layout, is refused.
