@@ -32,6 +32,7 @@ pub spec fn Brand.is_applied_to(self, ad: Ad, row: RowContext) -> Bool {
 }
 
 spec fn Brand.is_named_in(self, headline: Wording) -> Bool {
+  opaque
   any text in readings_with_key(headline.text, headline.key) {
     any reading in @readings { has_exactly(text.chars, reading.chars) }
   }
@@ -62,6 +63,7 @@ pub fn Brand.add_to(self, edit ad: Ad, row: RowContext) {
   var used = Set<Template>()
   draft = wording.draft(as_typed("{first.wording.text} | {@name}"), row, edit used)
   :ready(branded) = draft else return  // It calls for small print that this row can't fill.
+  prove branded.text.bytes == first.wording.text.bytes + " | ".bytes + @name.bytes
   if ad.placement.length(branded.text) > ad.placement.headline { return }
   if ad.has_headline(branded) { return }
   if not branded.small_print.all(text => ad.small_print.has(text)) { return }

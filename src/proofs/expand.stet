@@ -23,4 +23,10 @@ proof fn composed_ad_is_right(
 
   spec carrier = ad.carrier_of(drafted, place)
   prove is_carrier_of(carrier, fields, place, row)
+  if ad.compose(drafted, placement, place) returns composed {
+    match composed {
+      :complete(chosen) => prove has_earliest_fits(chosen, fields, carrier, row)
+      :withheld(chosen, _) => prove has_earliest_fits(chosen, fields, carrier, row)
+    }
+  }
 }
